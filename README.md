@@ -1,0 +1,3 @@
+# agenda
+
+Finds the tasks in a Markdown outline, and prints an agenda.

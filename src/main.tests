@@ -1,0 +1,23 @@
+// These tests run the real main on a simulated machine.
+import server/scenarios { CommandResult, run_command }
+
+// Runs a test's commands on a machine that has these notes in plan.md.
+fn with_notes(notes: [u8], scene: fn()) {
+  scenarios.run(main, autostart: false, files: [("plan.md", notes)], scene)
+}
+
+test "show lists the unfinished tasks, with their lines and places" with scenarios {
+  with_notes("# Home\nSome thoughts.\n- [x] Sweep\n- [ ] Paint\n  - [ ] Buy \u{1b}paint\n", () => {
+    expect run_command("show plan.md")
+      == CommandResult { stdout: "4  Paint  (Home)\n5  Buy \u{fffd}paint  (Home > Paint)\n" }
+  })
+}
+
+test "a file that can't be read exits with 2" with scenarios {
+  with_notes([0xff], () => {
+    expect run_command("show other.md")
+      == CommandResult { exit_code: 2, stderr: "agenda: \"other.md\": no such file or folder\n" }
+    expect run_command("show plan.md")
+      == CommandResult { exit_code: 2, stderr: "agenda: \"plan.md\": it isn't UTF-8 text\n" }
+  })
+}

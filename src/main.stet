@@ -1,7 +1,9 @@
 // The command line, and all of the program's input and output.
 import cli
 import io
+import system
 import ./parse
+import ./problem { Problem }
 import ./report
 
 // Builds an agenda from the tasks in a Markdown outline.
@@ -20,7 +22,10 @@ fn main() -> u8 {
   match command {
     :show(file) => show(file.path())
   } catch e {
-    return io.report(2, "agenda: {e}")
+    return match e {
+      Problem(problem) => io.report(1, "agenda: {system.unquoted_line(problem.message())}")
+      io.Error(error) => io.report(2, "agenda: {error}")
+    }
   }
 
   0

@@ -21,3 +21,10 @@ test "a file that can't be read exits with 2" with scenarios {
       == CommandResult { exit_code: 2, stderr: "agenda: \"plan.md\": it isn't UTF-8 text\n" }
   })
 }
+
+test "a code block that would hide the rest of the file is refused" with scenarios {
+  with_notes("# Home\n```\n- [ ] Paint\n", () => {
+    expect run_command("show plan.md")
+      == CommandResult { exit_code: 1, stderr: "agenda: line 2: this code block is never closed\n" }
+  })
+}

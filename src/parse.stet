@@ -1,5 +1,6 @@
 // Finds the headings and list items of a Markdown file, and how they nest.
 import ./outline { Entry, Mark, Outline }
+import ./problem { Problem }
 
 const blanks = ascii_set(" \t")
 const digits = ascii_set("0123456789")
@@ -13,11 +14,21 @@ data Line { number: Size, at: Size, text: Str }
 // An entry that later lines may still be beneath. It ends at a line of the same or a lower level.
 data Unclosed { index: Size, level: Int }
 
+// The run of backticks or tildes that opened a code block.
+data Fence { line: Size, sign: u8, size: Size }
+
 type Builder { entries: List<Entry> = [], unclosed: List<Unclosed> = [] }
 
 pub fn read(source: Str) -> Outline {
   var builder = Builder {}, follows_blank = false
+  var fence: Fence? = none
   for line in lines_of(source) {
+    if fence is some(open) {
+      if open.is_closed_by(line.text.trim()) { fence = none }
+      continue
+    }
+
+    fence = opening_fence(line)
     if heading_start(line.text) is some(start) {
       builder.add(line.text.bytes.skip(0, "#"), line, start)
     } else if item_start(line.text) is some(start) {
@@ -29,6 +40,9 @@ pub fn read(source: Str) -> Outline {
 
     follows_blank = line.text.is_blank()
   }
+
+  // Carrying on would silently hide every task below the fence.
+  if fence is some(open) { fail Problem.unclosed_code(open.line) }
 
   builder.close(0)
   Outline.new(take builder.entries)
@@ -43,6 +57,20 @@ fn lines_of(source: Str) -> List<Line> {
   }
 
   lines
+}
+
+// A fence may follow a bullet. Backticks that come again on their line are inline code.
+fn opening_fence(line: Line) -> Fence? {
+  text = line.text[(item_start(line.text) else 0)..].trim_start().bytes
+  sign = try text.first()
+  if sign is not '`' | '~' { return none }
+  size = text.find_where(byte => byte != sign) else text.size
+  if size < 3 or (sign == '`' and text[size..].has('`')) { return none }
+  Fence { line: line.number, sign, size }
+}
+
+fn Fence.is_closed_by(self, text: Str) -> Bool {
+  text.size >= @size and text.bytes.all(byte => byte == @sign)
 }
 
 fn Builder.add(edit self, level: Int, line: Line, start: Size) {

@@ -44,3 +44,10 @@ test "a byte-order mark and CR LF are allowed, and count in offsets" {
     Entry { line: 2, title: "b", end: 2, mark: Mark { at: 12, is_checked: true } },
   ]
 }
+
+test "nothing in a code block is an entry" {
+  expect paths("- a\n  ```sh\n# b\n- [ ] c\n~~~\n  ```\n  - d") == ["a", "a/d"]
+  expect paths("~~~~\n~~~\n# a\n~~~~ b\n~~~~~\n# c") == ["c"]
+  expect open_titles("- ```\n  - [ ] a\n  ```\n- [ ] b") == ["b"]
+  expect paths("```inline```\n# a") == ["a"]
+}

@@ -28,3 +28,13 @@ test "a code block that would hide the rest of the file is refused" with scenari
       == CommandResult { exit_code: 1, stderr: "agenda: line 2: this code block is never closed\n" }
   })
 }
+
+test "tags pass down, but not up or sideways" with scenarios {
+  with_notes("# Home #home\n- [ ] Paint #diy\n  - [ ] Buy #shop #Home\n- [ ] Sweep\n", () => {
+    paint = "2  Paint  (Home)  #home #diy\n"
+    buy = "3  Buy  (Home > Paint)  #home #diy #shop\n"
+    expect run_command("show plan.md").stdout == paint + buy + "4  Sweep  (Home)  #home\n"
+    expect run_command("show plan.md --tag '#DIY'").stdout == paint + buy
+    expect run_command("show plan.md -t diy -t shop").stdout == buy
+  })
+}

@@ -10,6 +10,7 @@ pub data Entry {
   // The entries beneath this one are those that follow it, up to but not including this index.
   end: Size,
   mark: Mark? = none,
+  tags: List<Text> = [],
 }
 
 pub fn Entry.is_open(self) -> Bool { @mark is some(mark) and not mark.is_checked }

@@ -1,5 +1,6 @@
 // Finds the headings and list items of a Markdown file, and how they nest.
-import ./outline { Entry, Mark, Outline }
+import ./entry_text
+import ./outline { Entry, Outline }
 import ./problem { Problem }
 
 const blanks = ascii_set(" \t")
@@ -77,7 +78,7 @@ fn Builder.add(edit self, level: Int, line: Line, start: Size) {
   @close(level)
   index = @entries.size
   @unclosed.push(Unclosed { index, level })
-  @entries.push(read_entry(line, start, index + 1))
+  @entries.push(entry_text.read(line.text[start..], line.at + start, line.number, index + 1))
 }
 
 fn Builder.close(edit self, level: Int) {
@@ -116,17 +117,4 @@ fn item_start(text: Str) -> Size? {
 fn next_word(text: Str, at: Size) -> Size? {
   next = text.bytes.skip(at, blanks)
   if next > at or at == text.size { next } else { none }
-}
-
-fn read_entry(line: Line, start: Size, end: Size) -> Entry {
-  var entry = Entry { line: line.number, title: "", end }, words_start = start
-  if line.text.bytes[start..] is ['[', sign, ']', ..]
-      and sign is ' ' | 'x' | 'X'
-      and next_word(line.text, start + 3) is some(next) {
-    entry.mark = Mark { at: line.at + start + 1, is_checked: sign != ' ' }
-    words_start = next
-  }
-
-  entry.title = line.text[words_start..].words().list().join(" ")
-  entry
 }

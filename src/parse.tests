@@ -1,3 +1,5 @@
+import ./outline { Mark }
+
 // Describes each entry by the titles from the top of the outline down to it.
 fn paths(source: Str) -> List<Text> {
   notes = read(source)

@@ -1,17 +1,24 @@
 // Lays out the agenda for a terminal.
 import printf
+import ./agenda { Item }
 import ./outline { Outline }
 
-pub fn agenda(notes: Outline) -> Text {
-  ancestors = notes.ancestors()
+pub fn format_agenda(notes: Outline, items: [Item]) -> Text {
   var output = ""
-  for at, entry in notes.entries {
-    if not entry.is_open() { continue }
-    path = ancestors[at].map(above => copy notes.entries[above].title).join(" > ")
-    place = if path.is_empty() { "" } else { "  ({path})" }
-    output.add(printf.replace_control_chars("{entry.line}  {entry.title}{place}"))
-    output.add("\n")
+  for item in items {
+    output.add("{notes.entries[item.task].line}  {describe(notes, item)}\n")
   }
 
   output
+}
+
+fn describe(notes: Outline, item: Item) -> Text {
+  var text = copy notes.entries[item.task].title
+  if not item.above.is_empty() {
+    path = item.above.map(at => copy notes.entries[at].title).join(" > ")
+    text.add("  ({path})")
+  }
+
+  if not item.tags.is_empty() { text.add("  #" + item.tags.join(" #")) }
+  printf.replace_control_chars(text)
 }

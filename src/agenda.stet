@@ -1,19 +1,34 @@
 // Chooses what goes on the agenda.
+import time { Date }
 import ./outline { Outline }
 
-// An unfinished task. `task` and `above` are indexes of the outline's entries.
-pub data Item { task: Size, above: List<Size>, tags: List<Text> }
+pub table Section | heading: Str {
+  overdue         | "Overdue"
+  today           | "Today"
+  upcoming        | "Upcoming"
+  anytime         | "Anytime"
+}
 
-// Lists the unfinished tasks that have all of the wanted tags.
-pub fn build(notes: Outline, wanted_tags: [Text]) -> List<Item> {
+// An unfinished task. `task` and `above` are indexes of the outline's entries.
+pub data Item { task: Size, section: Section, above: List<Size>, tags: List<Text> }
+
+// Lists the unfinished tasks that have all of the wanted tags, in the order of the file.
+pub fn build(notes: Outline, today: Date, wanted_tags: [Text]) -> List<Item> {
   var items = List<Item>()
   for task, above in notes.ancestors() {
-    if not notes.entries[task].is_open() { continue }
+    entry = notes.entries[task]
+    if not entry.is_open() { continue }
     tags = inherited_tags(notes, task, above)
-    if wanted_tags.all(tag => tags.has(tag)) { items.push(Item { task, above, tags }) }
+    if not wanted_tags.all(tag => tags.has(tag)) { continue }
+    items.push(Item { task, section: section_for(entry.due?.date, today), above, tags })
   }
 
   items
+}
+
+fn section_for(due: Date?, today: Date) -> Section {
+  date = due else return :anytime
+  if date < today { :overdue } else if date == today { :today } else { :upcoming }
 }
 
 fn inherited_tags(notes: Outline, task: Size, above: [Size]) -> List<Text> {

@@ -1,6 +1,8 @@
 // Reads what a heading or a list item says: its box, its title and the markers among its words.
+import time { Date }
 import unicode
-import ./outline { Entry, Mark }
+import ./outline { Due, Entry, Mark }
+import ./problem { Problem }
 
 // `text` is what follows the bullet or the #s, and starts at the offset `at` in the file.
 pub fn read(text: Str, at: Size, line: Size, end: Size) -> Entry {
@@ -8,18 +10,16 @@ pub fn read(text: Str, at: Size, line: Size, end: Size) -> Entry {
   var title = "", kept_from = if entry.mark is none { 0 } else { "[ ]".size }
   var position = kept_from
   while position < text.size {
-    byte = text[position]
-    if byte == '`' {
+    if text[position] == '`' {
       position = end_of_code(text, position)
-      continue
+    } else if read_marker(edit entry, text, position, at) is some(size) {
+      title.add(text[kept_from..position])
+      position += size
+      kept_from = position
+    } else {
+      if read_tag(text, position) is some(tag) { entry.tags.push(tag) }
+      position += 1
     }
-
-    starts_word = position == 0 or text[position - 1].is_space()
-    if byte == '#' and starts_word and tag_name(text[position..]) is some(name) {
-      entry.tags.push(unicode.name_key(name))
-    }
-
-    position += 1
   }
 
   title.add(text[kept_from..])
@@ -34,6 +34,23 @@ fn read_mark(text: Str, at: Size) -> Mark? {
   Mark { at: at + 1, is_checked: sign != ' ' }
 }
 
+// If a marker starts at `position`, adds it to the entry and returns its size.
+fn read_marker(edit entry: Entry, text: Str, position: Size, at: Size) -> Size? {
+  rest = text.bytes[position..]
+  if entry.mark is none or not looks_like_date(rest) { return none }
+
+  if entry.due is not none { fail Problem.two_dates(entry.line) }
+  close = rest.find('>') else fail Problem.bad_date(entry.line)
+  date = Date.parse(rest[1..close]) else fail Problem.bad_date(entry.line)
+  entry.due = Due { at: at + position + 1, date }
+  close + 1
+}
+
+// Whatever starts like <2027- has to be a date, so that a typo can't make a deadline vanish.
+fn looks_like_date(text: [u8]) -> Bool {
+  text is ['<', _, _, _, _, '-', ..] and text[1..5].all(byte => byte.is_digit())
+}
+
 // Inline code ends at the next run of as many backticks. If there's none, the run is just text.
 fn end_of_code(text: Str, start: Size) -> Size {
   after_opening = text.bytes.skip(start, "`")
@@ -45,6 +62,11 @@ fn end_of_code(text: Str, start: Size) -> Size {
   }
 
   after_opening
+}
+
+fn read_tag(text: Str, position: Size) -> Text? {
+  if text[position] != '#' or (position > 0 and not text[position - 1].is_space()) { return none }
+  unicode.name_key(try tag_name(text[position..]))
 }
 
 // Returns the name of the tag that `text` starts with. A number such as #12 isn't one.

@@ -12,3 +12,20 @@ test "only the tags at the end are left out of the title" {
 test "inline code has no markers" {
   expect entry("Fix ` #a ` and `` ` #b `` #c ` #d").tags == ["c", "d"]
 }
+
+test "a task's date may be anywhere on its line" {
+  task = entry("[ ] Pay (<2028-02-29>) now")
+  expect task.due == Due { at: 10, date: try Date.of(2028, 2, 29) }
+  expect entry("[ ] Pay <2028-02-29> now").title == "Pay now"
+  expect entry("[ ] Mail <ann@example.com> if 1 <2027 `<2027-01-01>`").due is none
+}
+
+test "a mistyped date is refused on a task, and is prose elsewhere" {
+  date = each("<2027-02-29>", "<2027-1-6>", "<2027-01-06", "<2027-01-06 Wed>", "<2027->")
+  expect entry("[ ] Pay {date}") fails Problem.bad_date(1)
+  expect entry("Paid {date}").title == "Paid {date}"
+}
+
+test "a task has one date" {
+  expect entry("[ ] Pay <2027-01-06> <2027-01-07>") fails Problem.two_dates(1)
+}

@@ -1,5 +1,5 @@
 // These tests run the real main on a simulated machine.
-import server/scenarios { CommandResult, run_command }
+import server/scenarios { CommandResult, run_command, write_file }
 
 // Runs a test's commands on a machine that has these notes in plan.md.
 fn with_notes(notes: [u8], scene: fn()) {
@@ -8,8 +8,9 @@ fn with_notes(notes: [u8], scene: fn()) {
 
 test "show lists the unfinished tasks, with their lines and places" with scenarios {
   with_notes("# Home\nSome thoughts.\n- [x] Sweep\n- [ ] Paint\n  - [ ] Buy \u{1b}paint\n", () => {
-    expect run_command("show plan.md")
-      == CommandResult { stdout: "4  Paint  (Home)\n5  Buy \u{fffd}paint  (Home > Paint)\n" }
+    expect run_command("show plan.md") == CommandResult {
+      stdout: "Anytime\n  4  Paint  (Home)\n  5  Buy \u{fffd}paint  (Home > Paint)\n",
+    }
   })
 }
 
@@ -31,10 +32,53 @@ test "a code block that would hide the rest of the file is refused" with scenari
 
 test "tags pass down, but not up or sideways" with scenarios {
   with_notes("# Home #home\n- [ ] Paint #diy\n  - [ ] Buy #shop #Home\n- [ ] Sweep\n", () => {
-    paint = "2  Paint  (Home)  #home #diy\n"
-    buy = "3  Buy  (Home > Paint)  #home #diy #shop\n"
-    expect run_command("show plan.md").stdout == paint + buy + "4  Sweep  (Home)  #home\n"
-    expect run_command("show plan.md --tag '#DIY'").stdout == paint + buy
-    expect run_command("show plan.md -t diy -t shop").stdout == buy
+    paint = "  2  Paint  (Home)  #home #diy\n"
+    buy = "  3  Buy  (Home > Paint)  #home #diy #shop\n"
+    expect run_command("show plan.md").stdout == "Anytime\n{paint}{buy}  4  Sweep  (Home)  #home\n"
+    expect run_command("show plan.md --tag '#DIY'").stdout == "Anytime\n{paint}{buy}"
+    expect run_command("show plan.md -t diy -t shop").stdout == "Anytime\n{buy}"
+    expect run_command("show plan.md -t work").stdout == "Nothing to do.\n"
+  })
+}
+
+test "tasks are grouped by when they're due, and ties keep the file's order" with scenarios {
+  notes = """
+    - [ ] Far <9999-12-31>
+    - [ ] Whenever
+    - [ ] Now <2027-01-06>
+    - [ ] Tomorrow <2027-01-07>
+    - [ ] Yesterday <2027-01-05>
+    - [ ] Also tomorrow <2027-01-07>
+    - [x] Finished <2027-01-01>
+    """
+  expected = """
+    Overdue
+      5  Tue 2027-01-05  Yesterday
+
+    Today
+      3  Wed 2027-01-06  Now
+
+    Upcoming
+      4  Thu 2027-01-07  Tomorrow
+      6  Thu 2027-01-07  Also tomorrow
+      1  Fri 9999-12-31  Far
+
+    Anytime
+      2  Whenever
+
+    """
+  with_notes(notes, () => {
+    expect run_command("show plan.md --today 2027-01-06") == CommandResult { stdout: expected }
+  })
+}
+
+test "today is the local date" with scenarios {
+  with_notes("", () => {
+    // These zones are 26 hours apart, so the same date is always in the west's future.
+    east = zone.local("EAST-14")
+    write_file("plan.md", "- [ ] Call <{east.to_local(Clock.now()).date}>")
+    expect run_command("TZ=EAST-14 show plan.md").stdout.starts_with("Today")
+    expect run_command("TZ=WEST12 show plan.md").stdout.starts_with("Upcoming")
+    expect run_command("TZ=Nowhere/Town show plan.md").exit_code == 2
   })
 }

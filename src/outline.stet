@@ -1,7 +1,11 @@
 // An outline as a flat list of its headings and list items, in the order of the file.
+import time { Date }
 
 // The place between a checkbox's brackets. `at` is a byte offset in the file.
 pub data Mark { at: Size, is_checked: Bool }
+
+// A task's date. `at` is the offset of its first digit.
+pub data Due { at: Size, date: Date }
 
 // A heading or a list item. One that has a mark is a task.
 pub data Entry {
@@ -10,6 +14,7 @@ pub data Entry {
   // The entries beneath this one are those that follow it, up to but not including this index.
   end: Size,
   mark: Mark? = none,
+  due: Due? = none,
   tags: List<Text> = [],
 }
 

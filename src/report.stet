@@ -1,15 +1,46 @@
 // Lays out the agenda for a terminal.
 import printf
-import ./agenda { Item }
-import ./outline { Outline }
+import ./agenda { Item, Section }
+import ./outline { Entry, Outline }
+
+const weekdays = ["Mon", "Tue", "Wed", "Thu", "Fri", "Sat", "Sun"]
 
 pub fn format_agenda(notes: Outline, items: [Item]) -> Text {
+  if items.is_empty() { return "Nothing to do.\n" }
+
   var output = ""
-  for item in items {
-    output.add("{notes.entries[item.task].line}  {describe(notes, item)}\n")
+  for section in Section.all {
+    var members = items.filter(item => item.section == section)
+    if members.is_empty() { continue }
+    members.sort_by_int(item => sort_day(notes.entries[item.task]))
+    if not output.is_empty() { output.add("\n") }
+    output.add("{section.heading}\n{format_rows(notes, members)}")
   }
 
   output
+}
+
+// A task with no date comes after those that have one.
+fn sort_day(entry: Entry) -> Int {
+  if entry.due is some(due) { due.date.day_number() } else { Int.max_value() }
+}
+
+fn format_rows(notes: Outline, items: [Item]) -> Text {
+  line_width = "{notes.entries.last()?.line else 0}".size
+  date_width = items.map(item => date_column(notes.entries[item.task]).size).max() else 0
+  var rows = ""
+  for item in items {
+    entry = notes.entries[item.task]
+    line = "{entry.line}".pad_start(line_width)
+    rows.add("  {line}  {date_column(entry).pad_end(date_width)}{describe(notes, item)}\n")
+  }
+
+  rows
+}
+
+fn date_column(entry: Entry) -> Text {
+  due = entry.due else return ""
+  "{weekdays[due.date.weekday() - 1]} {due.date}  "
 }
 
 fn describe(notes: Outline, item: Item) -> Text {

@@ -4,6 +4,8 @@ import unicode
 import ./outline { Due, Entry, Mark }
 import ./problem { Problem }
 
+const ordered = "[ordered]"
+
 // `text` is what follows the bullet or the #s, and starts at the offset `at` in the file.
 pub fn read(text: Str, at: Size, line: Size, end: Size) -> Entry {
   var entry = Entry { line, title: "", end, mark: read_mark(text, at) }
@@ -37,13 +39,26 @@ fn read_mark(text: Str, at: Size) -> Mark? {
 // If a marker starts at `position`, adds it to the entry and returns its size.
 fn read_marker(edit entry: Entry, text: Str, position: Size, at: Size) -> Size? {
   rest = text.bytes[position..]
-  if entry.mark is none or not looks_like_date(rest) { return none }
+  if entry.mark is not none and looks_like_date(rest) {
+    if entry.due is not none { fail Problem.two_dates(entry.line) }
+    close = rest.find('>') else fail Problem.bad_date(entry.line)
+    date = Date.parse(rest[1..close]) else fail Problem.bad_date(entry.line)
+    entry.due = Due { at: at + position + 1, date }
+    return close + 1
+  }
 
-  if entry.due is not none { fail Problem.two_dates(entry.line) }
-  close = rest.find('>') else fail Problem.bad_date(entry.line)
-  date = Date.parse(rest[1..close]) else fail Problem.bad_date(entry.line)
-  entry.due = Due { at: at + position + 1, date }
-  close + 1
+  if rest.starts_with(ordered) and stands_alone(text, position, position + ordered.size) {
+    entry.is_ordered = true
+    return ordered.size
+  }
+
+  none
+}
+
+// Brackets are a marker unless they're joined to a word, as in a[1/2], or are a link's text.
+fn stands_alone(text: Str, start: Size, end: Size) -> Bool {
+  (start == 0 or text[start - 1].is_space() or text[start - 1] is '(' | ']')
+    and text.get(end) != '('
 }
 
 // Whatever starts like <2027- has to be a date, so that a typo can't make a deadline vanish.

@@ -29,3 +29,8 @@ test "a mistyped date is refused on a task, and is prose elsewhere" {
 test "a task has one date" {
   expect entry("[ ] Pay <2027-01-06> <2027-01-07>") fails Problem.two_dates(1)
 }
+
+test "[ordered] is a marker only where it stands alone" {
+  expect entry("Shed [ordered]") == Entry { line: 1, end: 1, title: "Shed", is_ordered: true }
+  expect not entry(each("a[ordered]", "[ordered](link)", "`[ordered]`", "ordered")).is_ordered
+}

@@ -82,3 +82,22 @@ test "today is the local date" with scenarios {
     expect run_command("TZ=Nowhere/Town show plan.md").exit_code == 2
   })
 }
+
+test "a later step waits, even if it's overdue or the earlier one is filtered out" with scenarios {
+  with_notes("# Shed [ordered]\n- [ ] Base\n- [ ] Walls <2027-01-04> #wood\n- [ ] Roof\n", () => {
+    walls = """
+      Waiting
+        3  Mon 2027-01-04  Walls  (Shed)  #wood
+                             waits for line 2: Base
+
+      """
+    roof = """
+        4                  Roof  (Shed)
+                             waits for line 2: Base
+
+      """
+    expect run_command("show plan.md --today 2027-01-06").stdout
+      == "Anytime\n  2  Base  (Shed)\n\n{walls}{roof}"
+    expect run_command("show plan.md --today 2027-01-06 --tag wood").stdout == walls
+  })
+}

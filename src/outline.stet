@@ -16,6 +16,8 @@ pub data Entry {
   mark: Mark? = none,
   due: Due? = none,
   tags: List<Text> = [],
+  // Its children have to be finished one after another.
+  is_ordered: Bool = false,
 }
 
 pub fn Entry.is_open(self) -> Bool { @mark is some(mark) and not mark.is_checked }

@@ -33,6 +33,10 @@ fn format_rows(notes: Outline, items: [Item]) -> Text {
     entry = notes.entries[item.task]
     line = "{entry.line}".pad_start(line_width)
     rows.add("  {line}  {date_column(entry).pad_end(date_width)}{describe(notes, item)}\n")
+    if item.waits_for is some(earlier) {
+      indent = " ".repeat(line_width + date_width)
+      rows.add("    {indent}  waits for {mention(notes.entries[earlier])}\n")
+    }
   }
 
   rows
@@ -52,4 +56,9 @@ fn describe(notes: Outline, item: Item) -> Text {
 
   if not item.tags.is_empty() { text.add("  #" + item.tags.join(" #")) }
   printf.replace_control_chars(text)
+}
+
+// Names an entry in a message.
+pub fn mention(entry: Entry) -> Text {
+  "line {entry.line}: {printf.replace_control_chars(entry.title)}"
 }

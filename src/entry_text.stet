@@ -3,7 +3,9 @@ import time { Date }
 import unicode
 import ./outline { Due, Entry, Mark }
 import ./problem { Problem }
+import ./progress { Count, Style }
 
+const digits = ascii_set("0123456789")
 const ordered = "[ordered]"
 
 // `text` is what follows the bullet or the #s, and starts at the offset `at` in the file.
@@ -52,7 +54,27 @@ fn read_marker(edit entry: Entry, text: Str, position: Size, at: Size) -> Size? 
     return ordered.size
   }
 
-  none
+  (style, size) = try count_shape(rest)
+  end = position + size
+
+  // Some editors write [/] in place of a box, for a task that has been started.
+  if position == 0 and text[..end] == "[/]" { return none }
+  if not stands_alone(text, position, end) { return none }
+  entry.counts.push(Count { at: at + position, end: at + end, style, text: text[position..end] })
+  size
+}
+
+// Returns the style and size of the count that `text` starts with. Its numbers may be missing.
+fn count_shape(text: [u8]) -> (Style, Size)? {
+  if text.first() != '[' { return none }
+  sign_at = text.skip(1, digits)
+  (style, close) = match try text.get(sign_at) {
+    '/' => (Style.fraction, text.skip(sign_at + 1, digits))
+    '%' => (Style.percent, sign_at + 1)
+    else => return none
+  }
+
+  if text.get(close) == ']' { (style, close + 1) } else { none }
 }
 
 // Brackets are a marker unless they're joined to a word, as in a[1/2], or are a link's text.

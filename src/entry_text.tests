@@ -34,3 +34,15 @@ test "[ordered] is a marker only where it stands alone" {
   expect entry("Shed [ordered]") == Entry { line: 1, end: 1, title: "Shed", is_ordered: true }
   expect not entry(each("a[ordered]", "[ordered](link)", "`[ordered]`", "ordered")).is_ordered
 }
+
+test "a count is a fraction or a percentage, with or without its numbers" {
+  shed = entry("Shed [1/3][%] ([/]) [99999999999999999999%]")
+  expect shed.counts.map(count => (count.at, count.end, count.style))
+    == [(5, 10, :fraction), (10, 13, :percent), (15, 18, :fraction), (20, 43, :percent)]
+}
+
+test "other brackets aren't counts" {
+  expect entry(
+    each("a[1/2]", "[1/2](link)", "`[1/2]`", "[1/2/3]", "[1]", "[1/2", "[/] Begun")
+  ).counts.is_empty()
+}

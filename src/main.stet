@@ -6,13 +6,19 @@ import time { Date }
 import unicode
 import zone
 import ./agenda
+import ./outline { Outline }
 import ./parse
 import ./problem { Problem }
 import ./report
+import ./rewrite
+
+// Notes are only ever written by `change_notes`.
+claim never uses files except [files.read, change_notes]
 
 // Builds an agenda from the tasks in a Markdown outline.
 type Command =
   | show(file: cli.File, ShowOptions)  // print the unfinished tasks
+  | recount(file: cli.File)            // set every progress count from its boxes
 
 data ShowOptions {
   tags: List<Text>,  // only the tasks that have this tag, or all of them if it's repeated
@@ -22,26 +28,71 @@ data ShowOptions {
 Command is cli.Cli
 ShowOptions is cli.Cli { tags as "-t --tag TAG", today as "--today DATE" }
 
+// The change was saved, so running the command again could do it twice.
+type SummaryLost { cause: io.Error }
+
 fn today_or_local(given: Date?) -> Date {
   given else zone.local(system.time_zone()).to_local(Clock.now()).date
 }
 
 fn show(path: Path, options: ShowOptions) {
-  notes = parse.read(io.read_text(path))
+  var notes = parse.read(io.read_text(path))
+  warn_of_miscounts(notes)
+  notes.recount()
   tags = options.tags.map(tag => unicode.name_key(tag.trim_prefix("#")))
   items = agenda.build(notes, today_or_local(options.today), tags)
   io.with_stdout(add => add(report.format_agenda(notes, items)))
 }
 
-fn main() -> u8 {
-  command = cli.read<Command>("agenda") catch e { return cli.report(e) }
+fn recount(path: Path) {
+  change_notes(path, (before, edit after) => {
+    after.recount()
+    summary = report.format_new_counts(before, after)
+    if summary.is_empty() { "Every count is right.\n" } else { summary }
+  })
+}
+
+// Saves what `change` does to a copy of the outline, and then prints the summary that it returns.
+// Other runs wait meanwhile, and `change` is called again if an editor saves the file first.
+fn change_notes(path: Path, change: pure fn(Outline, edit Outline) -> Text fails Problem) {
+  var notes = Outline.new([]), summary = ""
+  io.update(path, contents => {
+    bytes = contents else fail io.error(path, :missing)
+    source = bytes.utf8() else fail io.error(path, :not_utf8)
+    before = parse.read(source)
+    notes = copy before
+    summary = change(before, edit notes)
+    rewrite.apply(source, before, notes).into_bytes()
+  })
+
+  io.write_stdout(summary) catch e { fail SummaryLost { cause: e } }
+  warn_of_miscounts(notes)
+}
+
+fn warn_of_miscounts(notes: Outline) {
+  if report.miscount_warning(notes) is some(warning) { io.print_error("agenda: {warning}") }
+}
+
+fn run(command: Command) {
   match command {
     :show(file, options) => show(file.path(), options)
-  } catch e {
+    :recount(file) => recount(file.path())
+  }
+}
+
+fn stop(exit_code: u8, message: Str) -> u8 {
+  io.print_error("agenda: {message}")
+  exit_code
+}
+
+fn main() -> u8 {
+  command = cli.read<Command>("agenda") catch e { return cli.report(e) }
+  run(command) catch e {
     return match e {
-      Problem(problem) => io.report(1, "agenda: {system.unquoted_line(problem.message())}")
-      io.Error(error) => io.report(2, "agenda: {error}")
-      zone.UnknownZone(error) => io.report(2, "agenda: {system.unquoted_line("{error}")}")
+      Problem(problem) => stop(1, problem.message())
+      io.Error(error) => stop(2, "{error}")
+      zone.UnknownZone(error) => stop(2, "{error}")
+      SummaryLost(lost) => stop(3, "the change was saved, but couldn't be reported: {lost.cause}")
     }
   }
 

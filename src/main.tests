@@ -1,5 +1,5 @@
 // These tests run the real main on a simulated machine.
-import server/scenarios { CommandResult, run_command, write_file }
+import server/scenarios { CommandResult, read_file, run_command, write_file }
 
 // Runs a test's commands on a machine that has these notes in plan.md.
 fn with_notes(notes: [u8], scene: fn()) {
@@ -99,5 +99,40 @@ test "a later step waits, even if it's overdue or the earlier one is filtered ou
     expect run_command("show plan.md --today 2027-01-06").stdout
       == "Anytime\n  2  Base  (Shed)\n\n{walls}{roof}"
     expect run_command("show plan.md --today 2027-01-06 --tag wood").stdout == walls
+  })
+}
+
+const miscounted_notes = "# Home [9/9] [%]\r\n- [X] Sweep [/]\r\n- [ ] Paint [0/1]\r\n\t- [ ] Buy"
+
+test "recount sets each count from the boxes beneath it, and keeps the rest" with scenarios {
+  with_notes(miscounted_notes, () => {
+    expect run_command("recount plan.md") == CommandResult {
+      stdout: "Recounted line 1: Home [1/3] [33%]\nRecounted line 2: Sweep [0/0]\n",
+    }
+
+    expect read_file("plan.md")
+      == "# Home [1/3] [33%]\r\n- [X] Sweep [0/0]\r\n- [ ] Paint [0/1]\r\n\t- [ ] Buy"
+    expect run_command("recount plan.md") == CommandResult { stdout: "Every count is right.\n" }
+  })
+}
+
+test "show gives the true counts and a warning, and leaves the file alone" with scenarios {
+  with_notes(miscounted_notes, () => {
+    expect run_command("show plan.md") == CommandResult {
+      stdout: "Anytime\n  3  Paint [0/1]  (Home [1/3] [33%])\n"
+        + "  4  Buy  (Home [1/3] [33%] > Paint [0/1])\n",
+      stderr: "agenda: progress is out of date on 2 lines, starting at line 1. "
+        + "`agenda recount` updates it\n",
+    }
+
+    expect read_file("plan.md") == miscounted_notes
+  })
+}
+
+test "recount doesn't create a missing file" with scenarios {
+  with_notes("", () => {
+    expect run_command("recount other.md")
+      == CommandResult { exit_code: 2, stderr: "agenda: \"other.md\": no such file or folder\n" }
+    expect read_file("other.md") is none
   })
 }

@@ -1,5 +1,6 @@
 // An outline as a flat list of its headings and list items, in the order of the file.
 import time { Date }
+import ./progress { Count, Tally }
 
 // The place between a checkbox's brackets. `at` is a byte offset in the file.
 pub data Mark { at: Size, is_checked: Bool }
@@ -15,12 +16,15 @@ pub data Entry {
   end: Size,
   mark: Mark? = none,
   due: Due? = none,
+  counts: List<Count> = [],
   tags: List<Text> = [],
   // Its children have to be finished one after another.
   is_ordered: Bool = false,
 }
 
 pub fn Entry.is_open(self) -> Bool { @mark is some(mark) and not mark.is_checked }
+
+pub fn Entry.is_checked(self) -> Bool { @mark is some(mark) and mark.is_checked }
 
 pub type Outline { pub readonly entries: List<Entry> }
   claim every at, entry in @entries { at < entry.end <= @entries.size }
@@ -42,4 +46,80 @@ pub fn Outline.ancestors(self) -> List<List<Size>> {
   }
 
   ancestors
+}
+
+// Counts the boxes beneath an entry, at any depth. Its own box isn't one of them.
+fn Outline.tally(self, at: Size) -> Tally {
+  require at < @entries.size
+
+  beneath = @entries[at + 1..@entries[at].end]
+  done = beneath.count(entry => entry.is_checked())
+  Tally { done, total: done + beneath.count(entry => entry.is_open()) }
+}
+
+// Each of the counts shows how many of these entries' boxes are checked, out of all their boxes.
+spec fn show_boxes(counts: [Count], beneath: [Entry]) -> Bool {
+  done = beneath.count(entry => entry.mark?.is_checked == true)
+  total = beneath.count(entry => entry.mark is not none)
+  every count in counts { count.text == Tally { done, total }.label(count.style) }
+}
+
+pub spec fn counts_are_true(entries: [Entry], at: Int) -> Bool {
+  0 <= at < entries.size
+    and at < entries[at].end <= entries.size
+    and show_boxes(entries[at].counts, entries[at + 1..entries[at].end])
+}
+
+// The two are the same in everything but the numbers that their counts show.
+pub spec fn same_but_for_counts(before: Entry, after: Entry) -> Bool {
+  after == Entry { ..before, counts: after.counts }
+    and after.counts.size == before.counts.size
+    and every at, count in after.counts { count == Count { ..before.counts[at], text: count.text } }
+}
+
+fn Outline.true_counts(self, at: Size) -> List<Count> {
+  require at < @entries.size
+  claim show_boxes(result, @entries[at + 1..@entries[at].end])
+  claim same_but_for_counts(@entries[at], Entry { ..@entries[at], counts: result })
+
+  tally = @tally(at)
+  @entries[at].counts.map(count => Count { ..count, text: tally.label(count.style) })
+}
+
+// Lists the entries that have a count which doesn't match their boxes.
+pub fn Outline.miscounted(self) -> List<Size> {
+  var found = List<Size>()
+  for at, entry in @entries {
+    if not entry.counts.is_empty() and entry.counts != @true_counts(at) { found.push(at) }
+  }
+
+  found
+}
+
+pub fn Outline.recount(edit self) {
+  claim @entries.size == old @entries.size
+  claim every at, entry in @entries {
+    counts_are_true(@entries, at) and same_but_for_counts((old @entries)[at], entry)
+  }
+
+  // Working upward means that nothing beneath an entry changes once it has been counted.
+  for at in reverse 0..@entries.size {
+    invariant @entries.size == old @entries.size
+    invariant every other, entry in @entries { same_but_for_counts((old @entries)[other], entry) }
+    invariant every other in at..@entries.size { counts_are_true(@entries, other) }
+
+    @recount_entry(at)
+  }
+}
+
+fn Outline.recount_entry(edit self, at: Size) {
+  require at < @entries.size
+  claim @entries.size == old @entries.size
+  claim counts_are_true(@entries, at) and same_but_for_counts((old @entries)[at], @entries[at])
+  claim every other, entry in @entries { other == at or entry == (old @entries)[other] }
+  claim every later in at + 1..@entries.size {
+    if counts_are_true(old @entries, later) { counts_are_true(@entries, later) }
+  }
+
+  if not @entries[at].counts.is_empty() { @entries[at].counts = @true_counts(at) }
 }

@@ -48,9 +48,9 @@ fn date_column(entry: Entry) -> Text {
 }
 
 fn describe(notes: Outline, item: Item) -> Text {
-  var text = copy notes.entries[item.task].title
+  var text = title_with_counts(notes.entries[item.task])
   if not item.above.is_empty() {
-    path = item.above.map(at => copy notes.entries[at].title).join(" > ")
+    path = item.above.map(at => title_with_counts(notes.entries[at])).join(" > ")
     text.add("  ({path})")
   }
 
@@ -58,7 +58,38 @@ fn describe(notes: Outline, item: Item) -> Text {
   printf.replace_control_chars(text)
 }
 
+fn title_with_counts(entry: Entry) -> Text {
+  var text = copy entry.title
+  for count in entry.counts { text.add(" {count.text}") }
+  text
+}
+
 // Names an entry in a message.
 pub fn mention(entry: Entry) -> Text {
-  "line {entry.line}: {printf.replace_control_chars(entry.title)}"
+  "line {entry.line}: {printf.replace_control_chars(title_with_counts(entry))}"
+}
+
+// Lists the entries whose counts have changed, as they are now.
+pub fn format_new_counts(before: Outline, after: Outline) -> Text {
+  require before.entries.size == after.entries.size
+
+  var output = ""
+  for at, entry in after.entries {
+    if entry.counts != before.entries[at].counts { output.add("Recounted {mention(entry)}\n") }
+  }
+
+  output
+}
+
+// Returns a warning if any count in the file doesn't match its boxes.
+pub fn miscount_warning(notes: Outline) -> Text? {
+  wrong = notes.miscounted()
+  first = notes.entries[try wrong.first()].line
+  lines = if wrong.size == 1 {
+    "line {first}"
+  } else {
+    "{wrong.size} lines, starting at line {first}"
+  }
+
+  "progress is out of date on {lines}. `agenda recount` updates it"
 }

@@ -6,6 +6,7 @@ import time { Date }
 import unicode
 import zone
 import ./agenda
+import ./checkoff
 import ./outline { Outline }
 import ./parse
 import ./problem { Problem }
@@ -18,7 +19,9 @@ claim never uses files except [files.read, change_notes]
 // Builds an agenda from the tasks in a Markdown outline.
 type Command =
   | show(file: cli.File, ShowOptions)  // print the unfinished tasks
-  | recount(file: cli.File)            // set every progress count from its boxes
+  // check off a task, by its line number or words from its title
+  | done(file: cli.File, task: Text)
+  | recount(file: cli.File)  // set every progress count from its boxes
 
 data ShowOptions {
   tags: List<Text>,  // only the tasks that have this tag, or all of them if it's repeated
@@ -42,6 +45,14 @@ fn show(path: Path, options: ShowOptions) {
   tags = options.tags.map(tag => unicode.name_key(tag.trim_prefix("#")))
   items = agenda.build(notes, today_or_local(options.today), tags)
   io.with_stdout(add => add(report.format_agenda(notes, items)))
+}
+
+fn done(path: Path, name: Str) {
+  change_notes(path, (before, edit after) => {
+    task = checkoff.find_task(before, name)
+    checkoff.check_off(edit after, task)
+    report.format_check_off(before, after, task)
+  })
 }
 
 fn recount(path: Path) {
@@ -76,6 +87,7 @@ fn warn_of_miscounts(notes: Outline) {
 fn run(command: Command) {
   match command {
     :show(file, options) => show(file.path(), options)
+    :done(file, task) => done(file.path(), task)
     :recount(file) => recount(file.path())
   }
 }

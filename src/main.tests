@@ -136,3 +136,39 @@ test "recount doesn't create a missing file" with scenarios {
     expect read_file("other.md") is none
   })
 }
+
+const shed_notes = "# Shed [0/2] [ordered]\n1. [ ] Base\n2. [ ] Walls\n"
+
+test "done checks the box, updates the counts above it and says what's next" with scenarios {
+  with_notes(shed_notes, () => {
+    expect run_command("done plan.md base") == CommandResult {
+      stdout: "Checked off line 2: Base\nRecounted line 1: Shed [1/2]\nNow ready: line 3: Walls\n",
+    }
+
+    expect read_file("plan.md") == "# Shed [1/2] [ordered]\n1. [x] Base\n2. [ ] Walls\n"
+    expect run_command("done plan.md 2")
+      == CommandResult { exit_code: 1, stderr: "agenda: line 2: Base is already checked off\n" }
+  })
+}
+
+test "a refused check-off exits with 1 and changes nothing" with scenarios {
+  (name, message) = each(
+    ("walls", "line 3: Walls waits for line 2: Base"),
+    ("1", "there's no task on line 1"),
+    ("roof", "no task matches \"roof\""),
+    ("s", "several tasks match, so give a line number\n  line 2: Base\n  line 3: Walls"),
+  )
+  with_notes(shed_notes, () => {
+    expect run_command("done plan.md {name}")
+      == CommandResult { exit_code: 1, stderr: "agenda: {message}\n" }
+    expect read_file("plan.md") == shed_notes
+  })
+}
+
+test "done leaves a wrong count that doesn't include the task, and warns of it" with scenarios {
+  with_notes("\u{feff}# É [7/7]  \r\n- [X] a\r\n- [ ] b\r\n# Other [5/5]", () => {
+    expect run_command("done plan.md b").stderr
+      == "agenda: progress is out of date on line 4. `agenda recount` updates it\n"
+    expect read_file("plan.md") == "\u{feff}# É [2/2]  \r\n- [X] a\r\n- [x] b\r\n# Other [5/5]"
+  })
+}

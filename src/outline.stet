@@ -1,4 +1,5 @@
 // An outline as a flat list of its headings and list items, in the order of the file.
+import printf
 import time { Date }
 import ./progress { Count, Tally }
 
@@ -25,6 +26,17 @@ pub data Entry {
 pub fn Entry.is_open(self) -> Bool { @mark is some(mark) and not mark.is_checked }
 
 pub fn Entry.is_checked(self) -> Bool { @mark is some(mark) and mark.is_checked }
+
+pub fn Entry.title_with_counts(self) -> Text {
+  var text = copy @title
+  for count in @counts { text.add(" {count.text}") }
+  text
+}
+
+// Names the entry in a message.
+pub fn Entry.mention(self) -> Text {
+  "line {@line}: {printf.replace_control_chars(@title_with_counts())}"
+}
 
 pub type Outline { pub readonly entries: List<Entry> }
   claim every at, entry in @entries { at < entry.end <= @entries.size }
@@ -109,6 +121,44 @@ pub fn Outline.recount(edit self) {
     invariant every other in at..@entries.size { counts_are_true(@entries, other) }
 
     @recount_entry(at)
+  }
+}
+
+// The counts above the task are true, and every other entry but the task is as it was.
+pub spec fn only_counts_above_follow(before: [Entry], after: [Entry], task: Int) -> Bool {
+  after.size == before.size and every at, entry in after {
+    if at < task < before[at].end {
+      counts_are_true(after, at) and same_but_for_counts(before[at], entry)
+    } else {
+      at == task or entry == before[at]
+    }
+  }
+}
+
+// Checks a task's box, and brings the counts that include it up to date.
+pub fn Outline.tick(edit self, task: Size) {
+  require task < @entries.size and @entries[task].is_open()
+
+  if edit @entries[task].mark is some(mark) { mark.is_checked = true }
+  @recount_above(task)
+}
+
+fn Outline.recount_above(edit self, task: Size) {
+  require task < @entries.size
+  claim only_counts_above_follow(old @entries, @entries, task)
+  claim @entries[task] == (old @entries)[task]
+
+  for at in reverse 0..task {
+    invariant @entries.size == old @entries.size
+    invariant every other, entry in @entries {
+      if at <= other < task < (old @entries)[other].end {
+        counts_are_true(@entries, other) and same_but_for_counts((old @entries)[other], entry)
+      } else {
+        entry == (old @entries)[other]
+      }
+    }
+
+    if task < @entries[at].end { @recount_entry(at) }
   }
 }
 

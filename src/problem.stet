@@ -1,11 +1,25 @@
 // Why a command stops, when the cause is in the notes or in what was asked of them.
 
-pub type Problem = unclosed_code(line: Size) | bad_date(line: Size) | two_dates(line: Size)
+// A task is given here as its `mention`.
+pub type Problem =
+  | unclosed_code(line: Size)
+  | bad_date(line: Size)
+  | two_dates(line: Size)
+  | no_task_on(line: Int)
+  | no_match(name: Text)
+  | several_matches(tasks: List<Text>)
+  | already_done(task: Text)
+  | waiting(task: Text, earlier: Text)
 
 pub fn Problem.message(self) -> Text {
   match self {
     :unclosed_code(line) => "line {line}: this code block is never closed"
     :bad_date(line) => "line {line}: expected a real date, such as <2027-01-31>"
     :two_dates(line) => "line {line}: a task can have only one date"
+    :no_task_on(line) => "there's no task on line {line}"
+    :no_match(name) => "no task matches \"{name}\""
+    :several_matches(tasks) => "several tasks match, so give a line number\n  " + tasks.join("\n  ")
+    :already_done(task) => "{task} is already checked off"
+    :waiting(task, earlier) => "{task} waits for {earlier}"
   }
 }

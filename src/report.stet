@@ -1,6 +1,7 @@
 // Lays out the agenda for a terminal.
 import printf
 import ./agenda { Item, Section }
+import ./ordering
 import ./outline { Entry, Outline }
 
 const weekdays = ["Mon", "Tue", "Wed", "Thu", "Fri", "Sat", "Sun"]
@@ -35,7 +36,7 @@ fn format_rows(notes: Outline, items: [Item]) -> Text {
     rows.add("  {line}  {date_column(entry).pad_end(date_width)}{describe(notes, item)}\n")
     if item.waits_for is some(earlier) {
       indent = " ".repeat(line_width + date_width)
-      rows.add("    {indent}  waits for {mention(notes.entries[earlier])}\n")
+      rows.add("    {indent}  waits for {notes.entries[earlier].mention()}\n")
     }
   }
 
@@ -48,9 +49,9 @@ fn date_column(entry: Entry) -> Text {
 }
 
 fn describe(notes: Outline, item: Item) -> Text {
-  var text = title_with_counts(notes.entries[item.task])
+  var text = notes.entries[item.task].title_with_counts()
   if not item.above.is_empty() {
-    path = item.above.map(at => title_with_counts(notes.entries[at])).join(" > ")
+    path = item.above.map(at => notes.entries[at].title_with_counts()).join(" > ")
     text.add("  ({path})")
   }
 
@@ -58,15 +59,17 @@ fn describe(notes: Outline, item: Item) -> Text {
   printf.replace_control_chars(text)
 }
 
-fn title_with_counts(entry: Entry) -> Text {
-  var text = copy entry.title
-  for count in entry.counts { text.add(" {count.text}") }
-  text
-}
+// Says what checking off a task has done, and which tasks no longer wait.
+pub fn format_check_off(before: Outline, after: Outline, task: Size) -> Text {
+  var output = "Checked off {after.entries[task].mention()}\n{format_new_counts(before, after)}"
+  waited = ordering.waits(before)
+  for at, wait in ordering.waits(after) {
+    if after.entries[at].is_open() and waited[at] is not none and wait is none {
+      output.add("Now ready: {after.entries[at].mention()}\n")
+    }
+  }
 
-// Names an entry in a message.
-pub fn mention(entry: Entry) -> Text {
-  "line {entry.line}: {printf.replace_control_chars(title_with_counts(entry))}"
+  output
 }
 
 // Lists the entries whose counts have changed, as they are now.
@@ -75,7 +78,7 @@ pub fn format_new_counts(before: Outline, after: Outline) -> Text {
 
   var output = ""
   for at, entry in after.entries {
-    if entry.counts != before.entries[at].counts { output.add("Recounted {mention(entry)}\n") }
+    if entry.counts != before.entries[at].counts { output.add("Recounted {entry.mention()}\n") }
   }
 
   output

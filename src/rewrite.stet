@@ -23,6 +23,14 @@ pub fn apply(source: Str, before: Outline, after: Outline) -> Text {
 // Lists the changes to one line, from left to right.
 fn patches(before: Entry, after: Entry) -> List<Patch> {
   var found = List<Patch>()
+  if after.mark != before.mark and after.mark is some(mark) {
+    found.push(Patch {
+      at: mark.at,
+      end: mark.at + 1,
+      text: if mark.is_checked { "x" } else { " " },
+    })
+  }
+
   if after.counts != before.counts {
     for count in after.counts {
       found.push(Patch { at: count.at, end: count.end, text: count.text })

@@ -1,7 +1,8 @@
 // Finds the task that the user means, and checks it off.
+import time { Date }
 import unicode
 import ./ordering
-import ./outline { Entry, Outline, counts_are_true }
+import ./outline { Due, Entry, Outline, counts_are_true }
 import ./problem { Problem }
 
 // `name` is a line number, a task's whole title, or a part of just one unfinished task's title.
@@ -29,17 +30,26 @@ pub fn find_task(notes: Outline, name: Str) -> Size {
   open.first() else matches.first() else fail Problem.no_match(name)
 }
 
-pub fn check_off(edit notes: Outline, task: Size) {
+// Moves the task's date if it repeats, and otherwise checks its box. `is_final` ends a repeat.
+pub fn check_off(edit notes: Outline, task: Size, today: Date, is_final: Bool) {
   require task < notes.entries.size
+  spec was = (old notes).entries[task]
+  spec repeats = was.due?.repeat is not none and not is_final
 
-  // Exactly the tasks that are offered can be checked off, and a refusal changes nothing.
-  claim succeeds == ((old notes).entries[task].is_open() and ordering.is_free(old notes, task))
+  // Only a task that's offered can be checked off, and a refusal changes nothing. The one other
+  // reason to refuse is a repeat that has no next date.
+  spec is_offered = was.is_open() and ordering.is_free(old notes, task)
+  claim succeeds == (is_offered and (not repeats or next_date(was, today) is not none))
   claim if fails { notes == old notes }
 
   claim if succeeds {
-    notes.entries[task].is_checked()
-      and only_box_differs((old notes).entries[task], notes.entries[task])
-      and outline.only_counts_above_follow((old notes).entries, notes.entries, task)
+    outline.only_counts_above_follow((old notes).entries, notes.entries, task)
+      and if repeats {
+        only_date_advances(was, notes.entries[task])
+          and notes.entries[task].due?.date == next_date(was, today)
+      } else {
+        only_box_is_checked(was, notes.entries[task])
+      }
   }
 
   // No count anywhere in the file goes from right to wrong.
@@ -53,9 +63,29 @@ pub fn check_off(edit notes: Outline, task: Size) {
     fail Problem.waiting(entry.mention(), notes.entries[wait.task].mention())
   }
 
-  notes.tick(task)
+  if entry.due?.repeat is none or is_final {
+    notes.tick(task)
+  } else {
+    next = next_date(entry, today) else fail Problem.past_last_date(entry.mention())
+    notes.move_date(task, next)
+  }
 }
 
-spec fn only_box_differs(before: Entry, after: Entry) -> Bool {
-  after == Entry { ..before, mark: after.mark } and after.mark?.at == before.mark?.at
+fn next_date(entry: Entry, today: Date) -> Date? {
+  due = try entry.due
+  (try due.repeat).next(due.date, today)
+}
+
+spec fn only_box_is_checked(before: Entry, after: Entry) -> Bool {
+  after == Entry { ..before, mark: after.mark }
+    and after.mark?.at == before.mark?.at
+    and after.is_checked()
+}
+
+spec fn only_date_advances(before: Entry, after: Entry) -> Bool {
+  after == Entry { ..before, due: after.due }
+    and before.due is some(was)
+    and after.due is some(now)
+    and now == Due { ..was, date: now.date }
+    and now.date > was.date
 }

@@ -4,6 +4,7 @@ import unicode
 import ./outline { Due, Entry, Mark }
 import ./problem { Problem }
 import ./progress { Count, Style }
+import ./repeat { Repeat }
 
 const digits = ascii_set("0123456789")
 const ordered = "[ordered]"
@@ -44,8 +45,8 @@ fn read_marker(edit entry: Entry, text: Str, position: Size, at: Size) -> Size? 
   if entry.mark is not none and looks_like_date(rest) {
     if entry.due is not none { fail Problem.two_dates(entry.line) }
     close = rest.find('>') else fail Problem.bad_date(entry.line)
-    date = Date.parse(rest[1..close]) else fail Problem.bad_date(entry.line)
-    entry.due = Due { at: at + position + 1, date }
+    due = read_due(text[position + 1..position + close], at + position + 1)
+    entry.due = due else fail Problem.bad_date(entry.line)
     return close + 1
   }
 
@@ -86,6 +87,14 @@ fn stands_alone(text: Str, start: Size, end: Size) -> Bool {
 // Whatever starts like <2027- has to be a date, so that a typo can't make a deadline vanish.
 fn looks_like_date(text: [u8]) -> Bool {
   text is ['<', _, _, _, _, '-', ..] and text[1..5].all(byte => byte.is_digit())
+}
+
+// Reads what's between the angle brackets.
+fn read_due(text: Str, at: Size) -> Due? {
+  (day, rest) = text.cut(' ')
+  date = try Date.parse(day)
+  repeat = rest else return Due { at, date }
+  Due { at, date, repeat: try Repeat.parse(repeat.trim()) }
 }
 
 // Inline code ends at the next run of as many backticks. If there's none, the run is just text.

@@ -21,7 +21,14 @@ test "a task's date may be anywhere on its line" {
 }
 
 test "a mistyped date is refused on a task, and is prose elsewhere" {
-  date = each("<2027-02-29>", "<2027-1-6>", "<2027-01-06", "<2027-01-06 Wed>", "<2027->")
+  date = each(
+    "<2027-02-29>",
+    "<2027-1-6>",
+    "<2027-01-06",
+    "<2027-01-06 Wed>",
+    "<2027->",
+    "<2027-01-06 +0d>",
+  )
   expect entry("[ ] Pay {date}") fails Problem.bad_date(1)
   expect entry("Paid {date}").title == "Paid {date}"
 }

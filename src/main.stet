@@ -20,7 +20,7 @@ claim never uses files except [files.read, change_notes]
 type Command =
   | show(file: cli.File, ShowOptions)  // print the unfinished tasks
   // check off a task, by its line number or words from its title
-  | done(file: cli.File, task: Text)
+  | done(file: cli.File, task: Text, DoneOptions)
   | recount(file: cli.File)  // set every progress count from its boxes
 
 data ShowOptions {
@@ -28,7 +28,13 @@ data ShowOptions {
   today: Date?,      // the day to plan from, in place of the local date
 }
 
+data DoneOptions {
+  final: Bool,   // check a repeating task's box, and leave its date
+  today: Date?,  // the day it was done, in place of the local date
+}
+
 Command is cli.Cli
+DoneOptions is cli.Cli { today as "--today DATE" }
 ShowOptions is cli.Cli { tags as "-t --tag TAG", today as "--today DATE" }
 
 // The change was saved, so running the command again could do it twice.
@@ -47,10 +53,11 @@ fn show(path: Path, options: ShowOptions) {
   io.with_stdout(add => add(report.format_agenda(notes, items)))
 }
 
-fn done(path: Path, name: Str) {
+fn done(path: Path, name: Str, options: DoneOptions) {
+  today = today_or_local(options.today)
   change_notes(path, (before, edit after) => {
     task = checkoff.find_task(before, name)
-    checkoff.check_off(edit after, task)
+    checkoff.check_off(edit after, task, today, options.final)
     report.format_check_off(before, after, task)
   })
 }
@@ -87,7 +94,7 @@ fn warn_of_miscounts(notes: Outline) {
 fn run(command: Command) {
   match command {
     :show(file, options) => show(file.path(), options)
-    :done(file, task) => done(file.path(), task)
+    :done(file, task, options) => done(file.path(), task, options)
     :recount(file) => recount(file.path())
   }
 }

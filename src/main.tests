@@ -172,3 +172,29 @@ test "done leaves a wrong count that doesn't include the task, and warns of it" 
     expect read_file("plan.md") == "\u{feff}# É [2/2]  \r\n- [X] a\r\n- [x] b\r\n# Other [5/5]"
   })
 }
+
+test "a repeating task's date moves and its box stays open, until it's final" with scenarios {
+  with_notes("# [0/2] [ordered]\n- [ ] Water <2027-01-04  ++01w> #a\n- [ ] Pick\n", () => {
+    expect run_command("done plan.md water --today 2027-01-12")
+      == CommandResult { stdout: "Checked off line 2: Water\nDue again on Mon 2027-01-18\n" }
+    expect read_file("plan.md")
+      == "# [0/2] [ordered]\n- [ ] Water <2027-01-18  ++01w> #a\n- [ ] Pick\n"
+    expect run_command("show plan.md --today 2027-01-12 -t a").stdout
+      == "Upcoming\n  2  Mon 2027-01-18 ++1w  Water  ([0/2])  #a\n"
+
+    expect run_command("done plan.md water --final").stdout.ends_with("Now ready: line 3: Pick\n")
+    expect read_file("plan.md")
+      == "# [1/2] [ordered]\n- [x] Water <2027-01-18  ++01w> #a\n- [ ] Pick\n"
+  })
+}
+
+test "a repeat that has run out of dates is refused" with scenarios {
+  with_notes("- [ ] Wait <9999-12-31 +1d>", () => {
+    expect run_command("done plan.md 1") == CommandResult {
+      exit_code: 1,
+      stderr: "agenda: line 1: Wait can't repeat after the year 9999. --final finishes it\n",
+    }
+
+    expect read_file("plan.md") == "- [ ] Wait <9999-12-31 +1d>"
+  })
+}

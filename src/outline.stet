@@ -2,12 +2,13 @@
 import printf
 import time { Date }
 import ./progress { Count, Tally }
+import ./repeat { Repeat }
 
 // The place between a checkbox's brackets. `at` is a byte offset in the file.
 pub data Mark { at: Size, is_checked: Bool }
 
 // A task's date. `at` is the offset of its first digit.
-pub data Due { at: Size, date: Date }
+pub data Due { at: Size, date: Date, repeat: Repeat? = none }
 
 // A heading or a list item. One that has a mark is a task.
 pub data Entry {
@@ -29,7 +30,11 @@ pub fn Entry.is_checked(self) -> Bool { @mark is some(mark) and mark.is_checked 
 
 pub fn Entry.title_with_counts(self) -> Text {
   var text = copy @title
-  for count in @counts { text.add(" {count.text}") }
+  for count in @counts {
+    if not text.is_empty() { text.add(" ") }
+    text.add(count.text)
+  }
+
   text
 }
 
@@ -140,6 +145,14 @@ pub fn Outline.tick(edit self, task: Size) {
   require task < @entries.size and @entries[task].is_open()
 
   if edit @entries[task].mark is some(mark) { mark.is_checked = true }
+  @recount_above(task)
+}
+
+// Gives a task a new date. Its box stays as it is, but the counts that include it are still set.
+pub fn Outline.move_date(edit self, task: Size, date: Date) {
+  require task < @entries.size and @entries[task].due is not none
+
+  if edit @entries[task].due is some(due) { due.date = date }
   @recount_above(task)
 }
 

@@ -10,16 +10,18 @@ pub type Problem =
   | several_matches(tasks: List<Text>)
   | already_done(task: Text)
   | waiting(task: Text, earlier: Text)
+  | past_last_date(task: Text)
 
 pub fn Problem.message(self) -> Text {
   match self {
     :unclosed_code(line) => "line {line}: this code block is never closed"
-    :bad_date(line) => "line {line}: expected a real date, such as <2027-01-31>"
+    :bad_date(line) => "line {line}: expected a real date, such as <2027-01-31> or <2027-01-31 +1w>"
     :two_dates(line) => "line {line}: a task can have only one date"
     :no_task_on(line) => "there's no task on line {line}"
     :no_match(name) => "no task matches \"{name}\""
     :several_matches(tasks) => "several tasks match, so give a line number\n  " + tasks.join("\n  ")
     :already_done(task) => "{task} is already checked off"
     :waiting(task, earlier) => "{task} waits for {earlier}"
+    :past_last_date(task) => "{task} can't repeat after the year 9999. --final finishes it"
   }
 }

@@ -1,5 +1,6 @@
 // Lays out the agenda for a terminal.
 import printf
+import time { Date }
 import ./agenda { Item, Section }
 import ./ordering
 import ./outline { Entry, Outline }
@@ -45,8 +46,11 @@ fn format_rows(notes: Outline, items: [Item]) -> Text {
 
 fn date_column(entry: Entry) -> Text {
   due = entry.due else return ""
-  "{weekdays[due.date.weekday() - 1]} {due.date}  "
+  repeat = if due.repeat is some(rule) { " {rule.label()}" } else { "" }
+  "{format_date(due.date)}{repeat}  "
 }
+
+fn format_date(date: Date) -> Text { "{weekdays[date.weekday() - 1]} {date}" }
 
 fn describe(notes: Outline, item: Item) -> Text {
   var text = notes.entries[item.task].title_with_counts()
@@ -61,7 +65,13 @@ fn describe(notes: Outline, item: Item) -> Text {
 
 // Says what checking off a task has done, and which tasks no longer wait.
 pub fn format_check_off(before: Outline, after: Outline, task: Size) -> Text {
-  var output = "Checked off {after.entries[task].mention()}\n{format_new_counts(before, after)}"
+  entry = after.entries[task]
+  var output = "Checked off {entry.mention()}\n"
+  if entry.is_open() and entry.due is some(due) {
+    output.add("Due again on {format_date(due.date)}\n")
+  }
+
+  output.add(format_new_counts(before, after))
   waited = ordering.waits(before)
   for at, wait in ordering.waits(after) {
     if after.entries[at].is_open() and waited[at] is not none and wait is none {

@@ -31,11 +31,16 @@ fn patches(before: Entry, after: Entry) -> List<Patch> {
     })
   }
 
+  if after.due != before.due and after.due is some(due) {
+    found.push(Patch { at: due.at, end: due.at + "YYYY-MM-DD".size, text: "{due.date}" })
+  }
+
   if after.counts != before.counts {
     for count in after.counts {
       found.push(Patch { at: count.at, end: count.end, text: count.text })
     }
   }
 
+  found.sort_by_int(patch => patch.at)
   found
 }

@@ -1,5 +1,6 @@
 // These tests run the real main on a simulated machine.
 import server/scenarios { CommandResult, read_file, run_command, write_file }
+import server/scenarios { check_all_or_nothing, check_concurrent, start_command }
 
 // Runs a test's commands on a machine that has these notes in plan.md.
 fn with_notes(notes: [u8], scene: fn()) {
@@ -196,5 +197,36 @@ test "a repeat that has run out of dates is refused" with scenarios {
     }
 
     expect read_file("plan.md") == "- [ ] Wait <9999-12-31 +1d>"
+  })
+}
+
+const busy_notes = "# [0/0]\n- [ordered]\n  - [ ] a\n  - [ ] b\n- [ ] c <2027-01-06 +1d>\n"
+
+table Concurrent | arguments: Str {
+  first_step     | "done plan.md a"
+  second_step    | "done plan.md b"
+  repeating      | "done plan.md c --today 2027-01-06"
+  recount        | "recount plan.md"
+  show           | "show plan.md --today 2027-01-06"
+}
+
+test "two commands at once act as if one ran after the other" with scenarios {
+  (first, second) = (each(Concurrent.all), each(Concurrent.all))
+  with_notes(busy_notes, () => check_concurrent(first.arguments, second.arguments))
+}
+
+test "after a kill, a power cut or a disk error, the file is the old or the new one"
+    with scenarios {
+  command = each("done plan.md a", "done plan.md c --today 2027-01-06", "recount plan.md")
+  with_notes(busy_notes, () => check_all_or_nothing(command))
+}
+
+test "if the summary can't be printed, the exit code says that the change was saved"
+    with scenarios {
+  with_notes(shed_notes, () => {
+    process = start_command("done plan.md base")
+    process.close_output()
+    expect process.wait_for_exit(1m) == 3
+    expect read_file("plan.md") == "# Shed [1/2] [ordered]\n1. [x] Base\n2. [ ] Walls\n"
   })
 }

@@ -20,3 +20,27 @@
 4. A repeating date only ever moves forward.
 5. Every unfinished task is on my agenda exactly once, with its own tags and those above it.
 6. My file is never left half written, and two check-offs at once don't lose either.
+
+## Other rules
+- The file has to be UTF-8. Its line endings, byte-order mark and permissions are kept.
+- Every command refuses a file, naming the line, if a code fence is never closed, a task has two
+  dates, or something on a task starts like `<2027-` and isn't a valid date.
+- A date on a line with no box is prose, and dates don't pass down.
+- A tab indents to the next fourth column. A paragraph after a blank line ends the items that it isn't
+  indented under. Underlined headings, quotes and HTML comments have no special meaning.
+- A tag starts a word, begins with a letter, and goes on with letters, digits, `-`, `_` or `/`. Tags and
+  task names ignore case. With several `--tag`s, a task needs them all.
+- Brackets that are joined to the word before them, or are a link's text, aren't a marker. Nor is a
+  `[/]` in the place of a box, and only a space, `x` or `X` makes a box.
+- A count leaves out its own line's box. A percentage is rounded down, and is 0 if there are no boxes.
+- A task and its subtasks are offered together, and checking off one never checks off another.
+- `[ordered]` orders only the direct children. A waiting task is listed under Waiting even if it's
+  overdue, and names an earlier task that can be done now.
+- Each section is sorted by date and then by line, with undated tasks last. Upcoming has no cutoff.
+- To `done`, a name that's all digits is a line number. A whole title wins over a part of one, even if
+  that task is finished. If several unfinished tasks match, they're listed and none is checked off.
+- A monthly or yearly date that falls in a shorter month takes its last day, and repeats from that day
+  afterward, since the file holds only the one date. So January 31 goes to February 28, then March 28.
+- If `.+` wouldn't give a later date, because the task was done very early, the date moves on by one
+  interval instead. A repeat past the year 9999 is refused.
+- If the disk fails at the very end of a save, the exit code is 2 though the file may have changed.

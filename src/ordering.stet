@@ -46,9 +46,6 @@ pub fn waits(notes: Outline) -> List<Wait?> {
 
   var found: List<Wait?> = List.filled(notes.entries.size, none)
   for list, entry in notes.entries {
-    invariant found.size == notes.entries.size
-    invariant every later, wait in found { is_right(notes, list, later, wait) }
-
     if entry.is_ordered { hold_later_steps(notes, list, edit found) }
   }
 

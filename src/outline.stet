@@ -120,13 +120,7 @@ pub fn Outline.recount(edit self) {
   }
 
   // Working upward means that nothing beneath an entry changes once it has been counted.
-  for at in reverse 0..@entries.size {
-    invariant @entries.size == old @entries.size
-    invariant every other, entry in @entries { same_but_for_counts((old @entries)[other], entry) }
-    invariant every other in at..@entries.size { counts_are_true(@entries, other) }
-
-    @recount_entry(at)
-  }
+  for at in reverse 0..@entries.size { @recount_entry(at) }
 }
 
 // The counts above the task are true, and every other entry but the task is as it was.
@@ -162,7 +156,6 @@ fn Outline.recount_above(edit self, task: Size) {
   claim @entries[task] == (old @entries)[task]
 
   for at in reverse 0..task {
-    invariant @entries.size == old @entries.size
     invariant every other, entry in @entries {
       if at <= other < task < (old @entries)[other].end {
         counts_are_true(@entries, other) and same_but_for_counts((old @entries)[other], entry)

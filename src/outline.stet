@@ -78,7 +78,7 @@ fn Outline.tally(self, at: Size) -> Tally {
 spec fn show_boxes(counts: [Count], beneath: [Entry]) -> Bool {
   done = beneath.count(entry => entry.mark?.is_checked == true)
   total = beneath.count(entry => entry.mark is not none)
-  every count in counts { count.text == Tally { done, total }.label(count.style) }
+  every count in counts { count.text == progress.spelling(count.style, done, total) }
 }
 
 pub spec fn counts_are_true(entries: [Entry], at: Int) -> Bool {
@@ -105,6 +105,10 @@ fn Outline.true_counts(self, at: Size) -> List<Count> {
 
 // Lists the entries that have a count which doesn't match their boxes.
 pub fn Outline.miscounted(self) -> List<Size> {
+  claim every at in result { at < @entries.size and not counts_are_true(@entries, at) }
+  claim every at in 0..@entries.size { counts_are_true(@entries, at) or result.has(at) }
+  claim every at in 1..result.size { result[at - 1] < result[at] }
+
   var found = List<Size>()
   for at, entry in @entries {
     if not entry.counts.is_empty() and entry.counts != @true_counts(at) { found.push(at) }

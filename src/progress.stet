@@ -7,7 +7,18 @@ pub data Count { at: Size, end: Size, style: Style, text: Text }
 
 pub data Tally { done: Size, total: Size } where done <= total
 
+// How a count of `done` boxes out of `total` has to be written. Claims use this and not `label`, so
+// that a slip in the code can't change what they say.
+pub spec fn spelling(style: Style, done: Int, total: Int) -> [u8] {
+  match style {
+    :fraction => "[" + signed_decimal(done) + "/" + signed_decimal(total) + "]"
+    :percent => "[" + signed_decimal(if total > 0 { done * 100 / total } else { 0 }) + "%]"
+  }
+}
+
 pub fn Tally.label(self, style: Style) -> Text {
+  claim result == spelling(style, @done, @total)
+
   match style {
     :fraction => "[{@done}/{@total}]"
     :percent => "[{@percent()}%]"

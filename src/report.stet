@@ -96,6 +96,9 @@ pub fn format_new_counts(before: Outline, after: Outline) -> Text {
 
 // Returns a warning if any count in the file doesn't match its boxes.
 pub fn miscount_warning(notes: Outline) -> Text? {
+  claim (result is none)
+    == every at in 0..notes.entries.size { outline.counts_are_true(notes.entries, at) }
+
   wrong = notes.miscounted()
   first = notes.entries[try wrong.first()].line
   lines = if wrong.size == 1 {

@@ -11,6 +11,8 @@ const ordered = "[ordered]"
 
 // `text` is what follows the bullet or the #s, and starts at the offset `at` in the file.
 pub fn read(text: Str, at: Size, line: Size, end: Size) -> Entry {
+  claim if succeeds { result.line == line and result.end == end }
+
   var entry = Entry { line, title: "", end, mark: read_mark(text, at) }
   var title = "", kept_from = if entry.mark is none { 0 } else { "[ ]".size }
   var position = kept_from

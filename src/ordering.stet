@@ -25,9 +25,12 @@ pub spec fn is_free(notes: Outline, later: Int) -> Bool {
   is_free_in(notes, notes.entries.size, later)
 }
 
+// A wait names the outermost list that holds the entry up, and that list's first unfinished task.
 spec fn is_right(notes: Outline, lists: Int, later: Int, wait: Wait?) -> Bool {
   if wait is some(reason) {
     holds_up(notes, reason.list, reason.task, later)
+      and is_free_in(notes, reason.list, later)
+      and every at in reason.list + 1..reason.task { not notes.entries[at].is_open() }
   } else {
     is_free_in(notes, lists, later)
   }
@@ -38,6 +41,11 @@ spec fn is_right(notes: Outline, lists: Int, later: Int, wait: Wait?) -> Bool {
 pub fn waits(notes: Outline) -> List<Wait?> {
   claim result.size == notes.entries.size
   claim every later, wait in result { is_right(notes, notes.entries.size, later, wait) }
+
+  // Nobody is sent to a task that is itself waiting.
+  claim every wait in result {
+    if wait is some(reason) { is_free(notes, reason.task) }
+  }
 
   // Ordering never leaves someone with tasks but nothing to start on.
   claim every later, wait in result {

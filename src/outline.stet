@@ -45,9 +45,24 @@ pub fn Entry.mention(self) -> Text {
 
 pub type Outline { pub readonly entries: List<Entry> }
   claim every at, entry in @entries { at < entry.end <= @entries.size }
+  claim nests(@entries)
+
+pub spec fn is_above(entries: [Entry], above: Int, below: Int) -> Bool {
+  0 <= above < below < entries.size and below < entries[above].end
+}
+
+// Whatever is beneath an entry is also beneath the entries above that one.
+pub spec fn nests(entries: [Entry]) -> Bool {
+  every above, outer in entries {
+    every below, inner in entries {
+      if above < below < outer.end { inner.end <= outer.end }
+    }
+  }
+}
 
 pub fn Outline.new(take entries: List<Entry>) -> Outline {
   require every at, entry in entries { at < entry.end <= entries.size }
+  proved require nests(entries)
 
   Outline { entries }
 }

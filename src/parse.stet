@@ -19,6 +19,15 @@ data Unclosed { index: Size, level: Int }
 data Fence { line: Size, sign: u8, size: Size }
 
 type Builder { entries: List<Entry> = [], unclosed: List<Unclosed> = [] }
+  claim every at, entry in @entries { at < entry.end <= @entries.size }
+  claim outline.nests(@entries)
+  claim every open in @unclosed { open.index < @entries.size }
+  claim @unclosed.sorted((first, second) => first.index <= second.index)
+
+  // No entry reaches an unclosed one yet, so that one's end is free to grow.
+  claim every open in @unclosed {
+    every above in 0..open.index { @entries[above].end <= open.index }
+  }
 
 pub fn read(source: Str) -> Outline {
   var builder = Builder {}, follows_blank = false
@@ -77,8 +86,8 @@ fn Fence.is_closed_by(self, text: Str) -> Bool {
 fn Builder.add(edit self, level: Int, line: Line, start: Size) {
   @close(level)
   index = @entries.size
-  @unclosed.push(Unclosed { index, level })
   @entries.push(entry_text.read(line.text[start..], line.at + start, line.number, index + 1))
+  @unclosed.push(Unclosed { index, level })
 }
 
 fn Builder.close(edit self, level: Int) {

@@ -67,14 +67,39 @@ pub fn Outline.new(take entries: List<Entry>) -> Outline {
   Outline { entries }
 }
 
+// The path has all the entries above this one and no others, outermost first.
+pub spec fn is_path_to(entries: [Entry], below: Int, path: [Size]) -> Bool {
+  is_path_before(entries, entries.size, below, path)
+}
+
+// The same, of just the entries before the index `limit`.
+spec fn is_path_before(entries: [Entry], limit: Int, below: Int, path: [Size]) -> Bool {
+  (every above in path { above < limit and is_above(entries, above, below) })
+    and (every above in 0..limit {
+      if is_above(entries, above, below) { path.has(above) }
+    })
+    and every at in 1..path.size { path[at - 1] < path[at] }
+}
+
 // For each entry, lists the entries above it, outermost first.
 //
 // This and the other loops over all that's beneath each entry take time in proportion to the size
 // of the file, since each level of nesting costs a line at least one byte.
 pub fn Outline.ancestors(self) -> List<List<Size>> {
+  claim result.size == @entries.size
+  claim every below, path in result { is_path_to(@entries, below, path) }
+
   var ancestors = List.filled(@entries.size, List<Size>())
   for above, entry in @entries {
-    for below in above + 1..entry.end { ancestors[below].push(above) }
+    invariant every at, path in ancestors { is_path_before(@entries, above, at, path) }
+
+    for below in above + 1..entry.end {
+      invariant every at, path in ancestors {
+        is_path_before(@entries, if at < below { above + 1 } else { above }, at, path)
+      }
+
+      ancestors[below].push(above)
+    }
   }
 
   ancestors

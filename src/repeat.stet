@@ -25,10 +25,42 @@ pub fn Repeat.parse(text: Str) -> Repeat? {
 
 pub fn Repeat.label(self) -> Text { "{@rule.sign}{@count}{@unit.letter}" }
 
+// `date` is this many intervals after `start`. The lengths are written out again here, so that a
+// slip in the table of units can't change the claims too.
+spec fn Repeat.lands_on(self, start: Date, intervals: Int, date: Date) -> Bool {
+  days = time.epoch_day(date) - time.epoch_day(start)
+  months = (date.year - start.year) * 12 + date.month - start.month
+  keeps_day = date.day == min(start.day, time.month_length(date.year, date.month))
+  match @unit {
+    :day => days == intervals * @count
+    :week => days == intervals * @count * 7
+    :month => months == intervals * @count and keeps_day
+    :year => months == intervals * @count * 12 and keeps_day
+  }
+}
+
+// The dates that the rule allows. `++` allows many, of which the first is the next one.
+spec fn Repeat.allows(self, due: Date, today: Date, date: Date) -> Bool {
+  match @rule {
+    :single_step => @lands_on(due, 1, date)
+    :catch_up => date > today
+      and any intervals: Int { intervals >= 1 and @lands_on(due, intervals, date) }
+    :from_today => any soon: Date {
+      @lands_on(today, 1, soon) and if soon > due { date == soon } else { @lands_on(due, 1, date) }
+    }
+  }
+}
+
 // The date that follows `due` if the task is done today, or none if it's after the year 9999.
 pub fn Repeat.next(self, due: Date, today: Date) -> Date? {
   claim if result is some(next) { next > due }
   claim if result is some(next) and @rule != :single_step { next > today }
+
+  // It's the earliest date that the rule allows, and is none only if there's no such date.
+  claim if result is some(next) { @allows(due, today, next) }
+  claim every date: Date {
+    if @allows(due, today, date) { result is some(next) and next <= date }
+  }
 
   match @rule {
     :single_step => @after(due, 1)
@@ -39,6 +71,12 @@ pub fn Repeat.next(self, due: Date, today: Date) -> Date? {
     }
     :catch_up => {
       missed = max(@units_between(due, today), 0) / @unit.size / @count
+      prove every intervals in 1..missed {
+        every date: Date {
+          if @lands_on(due, intervals, date) { date <= today }
+        }
+      }
+
       latest = try @after(due, missed)
       if missed > 0 and latest > today { latest } else { @after(due, missed + 1) }
     }
@@ -47,6 +85,25 @@ pub fn Repeat.next(self, due: Date, today: Date) -> Date? {
 
 // In a month that's too short for the day, this gives the month's last day.
 fn Repeat.after(self, date: Date, intervals: Int) -> Date? {
+  claim if result is some(later) { @lands_on(date, intervals, later) }
+  claim every later: Date {
+    if @lands_on(date, intervals, later) { result == later }
+  }
+
+  // More intervals never give an earlier date.
+  claim every more: Int {
+    every later: Date {
+      if 0 <= intervals <= more and @lands_on(date, more, later) {
+        result is some(sooner) and sooner <= later
+      }
+    }
+  }
+
+  // Without this step, the proof takes a long search.
+  prove every more: Int {
+    if 0 <= intervals <= more { 0 <= intervals * @count <= more * @count }
+  }
+
   distance = try (try intervals.checked_mul(@count)).checked_mul(@unit.size)
   if @unit.is_in_months { date.plus_months(distance) } else { date.plus_days(distance) }
 }

@@ -66,3 +66,45 @@ test "catching up gives the first date on the schedule that's after today" (
 
   expect Repeat { rule: :catch_up, count, unit }.next(due, today) == expected
 }
+
+// Turns the calendar's pages one at a time, without the library's date arithmetic.
+fn walk(start: Date, count: Int, unit: Unit) -> Date {
+  (days, months) = match unit {
+    :day => (count, 0)
+    :week => (7 * count, 0)
+    :month => (0, count)
+    :year => (0, 12 * count)
+  }
+
+  var now = start
+  for _ in 0..days {
+    now = Date.of(now.year, now.month, now.day + 1) else next_month(now)
+  }
+
+  for _ in 0..months {
+    now = next_month(now)
+    for day in 1..=start.day { now = Date.of(now.year, now.month, day) else now }
+  }
+
+  now
+}
+
+fn next_month(now: Date) -> Date {
+  Date.of(now.year, now.month + 1, 1) else Date.of(now.year + 1, 1, 1) else panic("out of range")
+}
+
+// 2000 is a leap year, and 2100 isn't.
+test "+ counts from the due date, and .+ from today unless that's no later" (
+  due_offset: Offset,
+  today_offset: Offset,
+  count: SmallCount,
+  unit: Unit,
+) {
+  first = date(each("1999-12-31", "2099-12-31"))
+  (due, today) = (walk(first, due_offset, :day), walk(first, today_offset, :day))
+  (from_due, from_today) = (walk(due, count, unit), walk(today, count, unit))
+  interval = "{count}{unit.name[..1]}"
+  expect next_date("{due}", "+{interval}", "{today}") == "{from_due}"
+  expect next_date("{due}", ".+{interval}", "{today}")
+    == "{if from_today > due { from_today } else { from_due }}"
+}

@@ -2,6 +2,7 @@
 import time { Date }
 import unicode
 import ./outline { Due, Entry, Mark }
+import ./places
 import ./problem { Problem }
 import ./progress { Count, Style }
 import ./repeat { Repeat }
@@ -12,11 +13,14 @@ const ordered = "[ordered]"
 // `text` is what follows the bullet or the #s, and starts at the offset `at` in the file.
 pub fn read(text: Str, at: Size, line: Size, end: Size) -> Entry {
   claim if succeeds { result.line == line and result.end == end }
+  claim if succeeds { places.is_written_in(result, text, at) }
 
   var entry = Entry { line, title: "", end, mark: read_mark(text, at) }
   var title = "", kept_from = if entry.mark is none { 0 } else { "[ ]".size }
   var position = kept_from
   while position < text.size {
+    invariant places.is_written_in(entry, text, at)
+
     if text[position] == '`' {
       position = end_of_code(text, position)
     } else if read_marker(edit entry, text, position, at) is some(size) {
@@ -43,6 +47,9 @@ fn read_mark(text: Str, at: Size) -> Mark? {
 
 // If a marker starts at `position`, adds it to the entry and returns its size.
 fn read_marker(edit entry: Entry, text: Str, position: Size, at: Size) -> Size? {
+  proved require places.is_written_in(entry, text, at)
+  claim places.is_written_in(entry, text, at)
+
   rest = text.bytes[position..]
   if entry.mark is not none and looks_like_date(rest) {
     if entry.due is not none { fail Problem.two_dates(entry.line) }
@@ -69,6 +76,10 @@ fn read_marker(edit entry: Entry, text: Str, position: Size, at: Size) -> Size? 
 
 // Returns the style and size of the count that `text` starts with. Its numbers may be missing.
 fn count_shape(text: [u8]) -> (Style, Size)? {
+  claim if result is some((style, size)) {
+    size <= text.size and places.is_count(text[..size], style)
+  }
+
   if text.first() != '[' { return none }
   sign_at = text.skip(1, digits)
   (style, close) = match try text.get(sign_at) {
@@ -93,6 +104,10 @@ fn looks_like_date(text: [u8]) -> Bool {
 
 // Reads what's between the angle brackets.
 fn read_due(text: Str, at: Size) -> Due? {
+  claim if result is some(due) {
+    due.at == at and text.size >= 10 and text.bytes[..10] == time.date_text(due.date)
+  }
+
   (day, rest) = text.cut(' ')
   date = try Date.parse(day)
   repeat = rest else return Due { at, date }

@@ -1,6 +1,7 @@
 // Finds the headings and list items of a Markdown file, and how they nest.
 import ./entry_text
 import ./outline { Entry, Outline }
+import ./places
 import ./problem { Problem }
 
 const blanks = ascii_set(" \t")
@@ -30,9 +31,21 @@ type Builder { entries: List<Entry> = [], unclosed: List<Unclosed> = [] }
   }
 
 pub fn read(source: Str) -> Outline {
+  claim if succeeds { places.points_into(result, source) }
+
   var builder = Builder {}, follows_blank = false
   var fence: Fence? = none
-  for line in lines_of(source) {
+  for index, line in lines_of(source) {
+    invariant every entry in builder.entries {
+      entry.line <= index
+        and places.is_written_in(entry, source, 0)
+        and places.is_on_its_line(entry, source)
+    }
+
+    invariant every at in 1..builder.entries.size {
+      builder.entries[at - 1].line < builder.entries[at].line
+    }
+
     if fence is some(open) {
       if open.is_closed_by(line.text.trim()) { fence = none }
       continue
@@ -58,12 +71,24 @@ pub fn read(source: Str) -> Outline {
   Outline.new(take builder.entries)
 }
 
+spec fn is_line_of(line: Line, source: [u8]) -> Bool {
+  appears_at(source, line.text, line.at)
+    and every at in line.at..line.at + line.text.size { places.is_on_line(source, at, line.number) }
+}
+
 fn lines_of(source: Str) -> List<Line> {
+  claim every index, line in result { line.number == index + 1 and is_line_of(line, source) }
+
   body = source.trim_prefix(byte_order_mark)
   var lines = List<Line>(), at = source.size - body.size
-  for index, text in body.split_inclusive('\n') {
-    lines.push(Line { number: index + 1, at, text: text.trim_end() })
-    at += text.size
+  while at < source.size {
+    invariant if at < source.size { places.is_on_line(source, at, lines.size + 1) }
+    invariant every index, line in lines { line.number == index + 1 and is_line_of(line, source) }
+
+    end = at + source.bytes[at..].find_or_end('\n')
+    prove every inside in at..=end { source.bytes[..inside].count_of('\n') == lines.size }
+    lines.push(Line { number: lines.size + 1, at, text: source[at..end].trim_end() })
+    at = end + 1
   }
 
   lines

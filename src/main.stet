@@ -80,7 +80,7 @@ fn change_notes(path: Path, change: pure fn(Outline, edit Outline) -> Text fails
     before = parse.read(source)
     notes = copy before
     summary = change(before, edit notes)
-    rewrite.apply(source, before, notes).into_bytes()
+    rewrite.apply(source, rewrite.changes(before, notes)).into_bytes()
   })
 
   io.write_stdout(summary) catch e { fail SummaryLost { cause: e } }

@@ -67,7 +67,7 @@ test "any jumble of markup is refused, or recounts to a file whose counts read b
   before = read(source) catch Problem(_) { return }
   var after = copy before
   after.recount()
-  reread = read(rewrite.apply(source, before, after))
+  reread = read(rewrite.apply(source, rewrite.changes(before, after)))
   expect reread.miscounted().is_empty()
   expect reread.entries.map(entry => (entry.mention(), entry.end, entry.due?.date))
     == after.entries.map(entry => (entry.mention(), entry.end, entry.due?.date))

@@ -36,10 +36,7 @@ pub fn check_off(edit notes: Outline, task: Size, today: Date, is_final: Bool) {
   spec was = (old notes).entries[task]
   spec repeats = was.due?.repeat is not none and not is_final
 
-  // Only a task that's offered can be checked off, and a refusal changes nothing. The one other
-  // reason to refuse is a repeat that has no next date.
-  spec is_offered = was.is_open() and ordering.is_free(old notes, task)
-  claim succeeds == (is_offered and (not repeats or next_date(was, today) is not none))
+  claim succeeds == is_allowed(old notes, task, today, is_final)
   claim if fails { notes == old notes }
 
   claim if succeeds {
@@ -76,13 +73,27 @@ fn next_date(entry: Entry, today: Date) -> Date? {
   (try due.repeat).next(due.date, today)
 }
 
-spec fn only_box_is_checked(before: Entry, after: Entry) -> Bool {
+// Only a task that's offered can be checked off. The one other reason to refuse is a repeat that
+// has no next date.
+pub spec fn is_allowed(notes: Outline, task: Int, today: Date, is_final: Bool) -> Bool {
+  entry = notes.entries.get(task) else return false
+  repeats = entry.due?.repeat is not none and not is_final
+  is_offered = entry.is_open() and ordering.is_free(notes, task)
+  is_offered and (not repeats or next_date(entry, today) is not none)
+}
+
+// The date that a check-off gives the task, or none if it checks the task's box instead.
+pub spec fn new_date(notes: Outline, task: Int, today: Date, is_final: Bool) -> Date? {
+  if is_final { none } else { next_date(try notes.entries.get(task), today) }
+}
+
+pub spec fn only_box_is_checked(before: Entry, after: Entry) -> Bool {
   after == Entry { ..before, mark: after.mark }
     and after.mark?.at == before.mark?.at
     and after.is_checked()
 }
 
-spec fn only_date_advances(before: Entry, after: Entry) -> Bool {
+pub spec fn only_date_advances(before: Entry, after: Entry) -> Bool {
   after == Entry { ..before, due: after.due }
     and before.due is some(was)
     and after.due is some(now)

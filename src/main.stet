@@ -6,12 +6,11 @@ import time { Date }
 import unicode
 import zone
 import ./agenda
-import ./checkoff
 import ./outline { Outline }
 import ./parse
 import ./problem { Problem }
 import ./report
-import ./rewrite
+import ./revision { Revision }
 
 // Notes are only ever written by `change_notes`.
 claim never uses files except [files.read, change_notes]
@@ -55,32 +54,18 @@ fn show(path: Path, options: ShowOptions) {
 
 fn done(path: Path, name: Str, options: DoneOptions) {
   today = today_or_local(options.today)
-  change_notes(path, (before, edit after) => {
-    task = checkoff.find_task(before, name)
-    checkoff.check_off(edit after, task, today, options.final)
-    report.format_check_off(before, after, task)
-  })
+  change_notes(path, source => revision.check_off(source, name, today, options.final))
 }
 
-fn recount(path: Path) {
-  change_notes(path, (before, edit after) => {
-    after.recount()
-    summary = report.format_new_counts(before, after)
-    if summary.is_empty() { "Every count is right.\n" } else { summary }
-  })
-}
-
-// Saves what `change` does to a copy of the outline, and then prints the summary that it returns.
-// Other runs wait meanwhile, and `change` is called again if an editor saves the file first.
-fn change_notes(path: Path, change: pure fn(Outline, edit Outline) -> Text fails Problem) {
+// Saves what `revise` makes of the file, and then prints its summary. Other runs wait meanwhile,
+// and `revise` is called again if an editor saves the file first.
+fn change_notes(path: Path, revise: pure fn(Str) -> Revision fails Problem) {
   var notes = Outline.new([]), summary = ""
   io.update(path, contents => {
     bytes = contents else fail io.error(path, :missing)
-    source = bytes.utf8() else fail io.error(path, :not_utf8)
-    before = parse.read(source)
-    notes = copy before
-    summary = change(before, edit notes)
-    rewrite.apply(source, rewrite.changes(before, notes)).into_bytes()
+    revised = revise(bytes.utf8() else fail io.error(path, :not_utf8))
+    (notes, summary) = (revised.notes, revised.summary)
+    revised.text.into_bytes()
   })
 
   io.write_stdout(summary) catch e { fail SummaryLost { cause: e } }
@@ -95,7 +80,7 @@ fn run(command: Command) {
   match command {
     :show(file, options) => show(file.path(), options)
     :done(file, task, options) => done(file.path(), task, options)
-    :recount(file) => recount(file.path())
+    :recount(file) => change_notes(file.path(), revision.recount)
   }
 }
 

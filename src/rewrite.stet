@@ -46,13 +46,15 @@ pub spec fn is_change(before: Entry, after: Entry, patch: Patch) -> Bool {
     }
 }
 
+pub spec fn is_any_change(before: Outline, after: Outline, patch: Patch) -> Bool {
+  before.entries.size == after.entries.size
+    and any at, entry in after.entries { is_change(before.entries[at], entry, patch) }
+}
+
 // `before` is the outline that was read from a file, and `after` is a changed copy of it.
 pub fn changes(before: Outline, after: Outline) -> List<Patch> {
   require before.entries.size == after.entries.size
-  claim every patch: Patch {
-    result.has(patch)
-      == any at, entry in after.entries { is_change(before.entries[at], entry, patch) }
-  }
+  claim every patch: Patch { result.has(patch) == is_any_change(before, after, patch) }
 
   var found = List<Patch>()
   for at, entry in after.entries {

@@ -5,16 +5,67 @@ import ./ordering
 import ./outline { Due, Entry, Outline, counts_are_true }
 import ./problem { Problem }
 
+spec fn is_number(name: [u8]) -> Bool {
+  name.size > 0 and every byte in name { '0' <= byte <= '9' }
+}
+
+// 2 if the key is this task's whole title, 1 if it's a part, and otherwise 0.
+spec fn fit(entry: Entry, key: Text) -> Int {
+  title = unicode.name_key(entry.title)
+  if entry.mark is none or key.size == 0 {
+    0
+  } else if title == key {
+    2
+  } else if title.contains(key) {
+    1
+  } else {
+    0
+  }
+}
+
+// No task fits better, and no other unfinished one fits as well.
+spec fn is_best_fit(notes: Outline, task: Int, key: Text) -> Bool {
+  chosen = notes.entries.get(task) else return false
+  best = fit(chosen, key)
+  best > 0 and every other, entry in notes.entries {
+    if other != task and entry.is_open() { fit(entry, key) < best } else { fit(entry, key) <= best }
+  }
+}
+
+fn search_key(name: Str) -> Text { unicode.name_key(name.words().list().join(" ")) }
+
 // `name` is a line number, a task's whole title, or a part of just one unfinished task's title.
 pub fn find_task(notes: Outline, name: Str) -> Size {
+  claim if succeeds {
+    result < notes.entries.size and notes.entries[result].mark is not none
+  }
+
+  claim if succeeds and is_number(name) { notes.entries[result].line == value_of_digits(name, 10) }
+
+  // It never guesses between two tasks that the user could have meant.
+  claim if succeeds and not is_number(name) { is_best_fit(notes, result, search_key(name)) }
+
   if name.parse_digits(10) is some(line) {
     return notes.entries.find_where(entry => entry.line == line and entry.mark is not none)
       else fail Problem.no_task_on(line)
   }
 
-  key = unicode.name_key(name.words().list().join(" "))
+  // A number that's too large for any line still isn't a title.
+  if name.bytes.all(byte => byte.is_digit()) { fail Problem.no_match(name) }
+
+  key = search_key(name)
   var whole = List<Size>(), partial = List<Size>()
   for at, entry in notes.entries {
+    invariant every task in whole { task < at and fit(notes.entries[task], key) == 2 }
+    invariant every task in partial { task < at and fit(notes.entries[task], key) == 1 }
+    invariant every task in 0..at {
+      if fit(notes.entries[task], key) == 2 { whole.has(task) }
+    }
+
+    invariant every task in 0..at {
+      if fit(notes.entries[task], key) == 1 { partial.has(task) }
+    }
+
     if entry.mark is none or key.is_empty() { continue }
     title = unicode.name_key(entry.title)
     if title == key { whole.push(at) } else if title.contains(key) { partial.push(at) }

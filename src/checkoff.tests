@@ -24,3 +24,10 @@ test "a name has to fit exactly one task" {
   expect line_named(each("shop", "", " ", "99999999999999999999")) fails Problem.no_match(_)
   expect line_named("ain") fails Problem.several_matches(["line 3: Buy paint", "line 4: Paint"])
 }
+
+test "a name that's all digits is never a title, however long it is" {
+  notes = parse.read("- [ ] Track parcel 92001902118300000000")
+  expect find_task(notes, "9200") fails Problem.no_task_on(9200)
+  expect find_task(notes, "92001902118300000000") fails Problem.no_match(_)
+  expect find_task(notes, "parcel 92001902118300000000") == 0
+}

@@ -1,6 +1,6 @@
 // Compares the program with a slow, plain model of README.md, on generated outlines. The model
 // never parses: it writes each file from its rows, and uses none of the program's code.
-import server/scenarios { read_file, run_command }
+import server/scenarios { CommandResult, read_file, run_command }
 import ./main
 
 table Level  | prefix: Str | rank: Int {
@@ -18,13 +18,38 @@ table Tick | text: Str {
   no_box   | ""
 }
 
-// Today is 2027-01-06. `next` is the text after a check-off.
-table When    | text: Str            | next: Str            | column: Str             | section: Str | rank: Int {
-  undated     | ""                   | ""                   | ""                      | "Anytime"    | 4
-  late_weekly | "<2026-12-21 ++1w> " | "<2027-01-11 ++1w> " | "Mon 2026-12-21 ++1w  " | "Overdue"    | 0
-  yesterday   | "<2027-01-05> "      | ""                   | "Tue 2027-01-05  "      | "Overdue"    | 1
-  today       | "<2027-01-06> "      | ""                   | "Wed 2027-01-06  "      | "Today"      | 2
-  monthly     | "<2027-01-31 +1m> "  | "<2027-02-28 +1m> "  | "Sun 2027-01-31 +1m  "  | "Upcoming"   | 3
+table Today | date: Str {
+  usual     | "2027-01-06"
+  earlier   | "2026-12-21"
+  later     | "2027-03-01"
+}
+
+table When  | weekday: Str | date: Str    | repeat: Str | rank: Int {
+  undated   | ""           | ""           | ""          | 5
+  weekly    | "Mon"        | "2026-12-21" | " ++1w"     | 0
+  tuesday   | "Tue"        | "2027-01-05" | ""          | 1
+  wednesday | "Wed"        | "2027-01-06" | ""          | 2
+  floating  | "Thu"        | "2027-01-07" | " .+3d"     | 3
+  monthly   | "Sun"        | "2027-01-31" | " +1m"      | 4
+}
+
+// The date after a check-off, worked out by hand.
+table next_date(when: When, today: Today) -> Str {
+  :weekly   | :earlier => "Mon 2026-12-28"
+  :weekly   | :usual   => "Mon 2027-01-11"
+  :weekly   | :later   => "Mon 2027-03-08"
+  :floating | :earlier => "Sun 2027-01-10"
+  :floating | :usual   => "Sat 2027-01-09"
+  :floating | :later   => "Thu 2027-03-04"
+  :monthly  | _        => "Sun 2027-02-28"
+  _         | _        => ""
+}
+
+// A numbered title is its row's alone. The others repeat, and contain each other.
+table Words | text: Str {
+  numbered  | "Tâche"
+  paint     | "Paint"
+  buy_paint | "Buy paint"
 }
 
 table Tag  | text: Str {
@@ -50,6 +75,7 @@ table Counter | text: Str {
 data Row {
   level: Level,
   tick: Tick,
+  words: Words,
   when: When,
   tag: Tag,
   counter: Counter,
@@ -108,29 +134,50 @@ fn blocker(rows: [Row], at: Int) -> Int? {
   none
 }
 
-// Writes the file, with true counts on the `recounted` rows and the next date on the `moved` one.
-fn file_text(rows: [Row], newline: Str, recounted: [Int] = [], moved: Int? = none) -> Text {
+// The count on each row: the true one, or else the one that the row starts with.
+fn counts_of(rows: [Row], are_true: Bool) -> List<Text> {
+  List.filled_by(rows.size, at => if are_true {
+    true_count(rows, at)
+  } else {
+    copy rows[at].counter.text
+  })
+}
+
+fn words(rows: [Row], at: Int) -> Text {
+  if rows[at].words == :numbered { "{rows[at].words.text}{at}" } else { rows[at].words.text }
+}
+
+// Writes the file. `moved` is a row whose date has moved on, and the day on which it did.
+fn file_text(rows: [Row], counts: [Text], newline: Str, moved: (Int, Today)? = none) -> Text {
   var text = ""
   for at, row in rows {
-    count = if recounted.has(at) { true_count(rows, at) } else { copy row.counter.text }
-    date = if row.tick == :no_box {
-      ""
-    } else if moved == at {
-      row.when.next
+    count = counts[at]
+    day = if moved is some((task, today)) and task == at {
+      next_date(row.when, today)["Mon ".size..]
     } else {
-      row.when.text
+      row.when.date
+    }
+
+    date = if row.tick == :no_box or row.when == :undated {
+      ""
+    } else {
+      "<{day}{row.when.repeat}> "
     }
 
     marks = if at % 2 == 0 { "{count}{date}" } else { "{date}{count}" }
     order = if row.is_ordered { " [ordered]" } else { "" }
-    text.add("{row.level.prefix}{row.tick.text}Tâche{at} {marks}{order}{row.tag.text}\n")
+    text.add("{row.level.prefix}{row.tick.text}{words(rows, at)} {marks}{order}{row.tag.text}\n")
     text.add("{row.filler.text}\n")
   }
 
   text.replace("\n", newline)
 }
 
-fn title(rows: [Row], at: Int) -> Text { "Tâche{at} {true_count(rows, at)}".trim() }
+fn title(rows: [Row], at: Int) -> Text { "{words(rows, at)} {true_count(rows, at)}".trim() }
+
+fn mention(rows: [Row], counts: [Text], at: Int) -> Text {
+  "line {line_of(rows, at)}: {words(rows, at)} {counts[at]}".trim()
+}
 
 fn tags(rows: [Row], at: Int) -> Text {
   var text = ""
@@ -141,15 +188,22 @@ fn tags(rows: [Row], at: Int) -> Text {
   text
 }
 
+fn section_of(rows: [Row], at: Int, today: Today) -> Text {
+  due = rows[at].when.date
+  if blocker(rows, at) is not none { return "Waiting" }
+  if due.is_empty() { return "Anytime" }
+  if due < today.date { "Overdue" } else if due == today.date { "Today" } else { "Upcoming" }
+}
+
 // The agenda, without its padding.
-fn agenda_text(rows: [Row], wanted: Tag) -> Text {
+fn agenda_text(rows: [Row], wanted: [Tag], today: Today) -> Text {
   var text = ""
   for section in ["Overdue", "Today", "Upcoming", "Anytime", "Waiting"] {
     var members = ""
     for rank in 0..When.all.size {
       for at, row in rows {
-        belongs = section == if blocker(rows, at) is none { row.when.section } else { "Waiting" }
-        is_wanted = row.tick == :open and tags(rows, at).contains(wanted.text)
+        belongs = section == section_of(rows, at, today)
+        is_wanted = row.tick == :open and wanted.all(tag => tags(rows, at).contains(tag.text))
         if belongs and is_wanted and row.when.rank == rank { members.add(agenda_row(rows, at)) }
       }
     }
@@ -163,9 +217,101 @@ fn agenda_text(rows: [Row], wanted: Tag) -> Text {
 fn agenda_row(rows: [Row], at: Int) -> Text {
   path = chain(rows, at).filter(above => above != at).map(above => title(rows, above)).join(" > ")
   place = if path.is_empty() { "" } else { "({path})" }
-  row = "{line_of(rows, at)} {rows[at].when.column} {title(rows, at)} {place}{tags(rows, at)}\n"
+  date = "{rows[at].when.weekday} {rows[at].when.date}{rows[at].when.repeat}"
+  row = "{line_of(rows, at)} {date} {title(rows, at)} {place}{tags(rows, at)}\n"
   earlier = blocker(rows, at) else return row
   "{row}waits for line {line_of(rows, earlier)}: {title(rows, earlier)}\n"
+}
+
+fn indexes(rows: [Row]) -> List<Int> { List.filled_by(rows.size, at => at) }
+
+fn warning(rows: [Row], counts: [Text]) -> Text {
+  wrong = indexes(rows).filter(at => counts[at] != true_count(rows, at))
+  first = wrong.first() else return ""
+  several = if wrong.size > 1 { "{wrong.size} lines, starting at " } else { "" }
+  "agenda: progress is out of date on {several}line {line_of(rows, first)}. "
+    + "`agenda recount` updates it\n"
+}
+
+fn recounted_lines(rows: [Row], was: [Text], now: [Text]) -> Text {
+  changed = indexes(rows).filter(at => was[at] != now[at])
+  changed.map(at => "Recounted {mention(rows, now, at)}\n").join("")
+}
+
+// A file, and the options of a `done` that's run on it.
+data Setup { rows: Rows, counts_are_true: Bool, is_crlf: Bool, today: Today, is_final: Bool }
+
+// All that a command prints, and the file that it leaves.
+data Outcome { printed: CommandResult, file: Text? }
+
+fn Setup.counts(self) -> List<Text> { counts_of(@rows, @counts_are_true) }
+
+fn Setup.newline(self) -> Text {
+  if @is_crlf { "\r\n" } else { "\n" }
+}
+
+fn Setup.file(self) -> Text { file_text(@rows, @counts(), @newline()) }
+
+fn Setup.refusal(self, message: Str) -> Outcome {
+  Outcome { printed: CommandResult { exit_code: 1, stderr: "agenda: {message}\n" }, file: @file() }
+}
+
+fn Setup.done_by_row(self, at: Int) -> Outcome {
+  if @rows[at].tick == :no_box {
+    return @refusal("there's no task on line {line_of(@rows, at)}")
+  }
+
+  task = mention(@rows, @counts(), at)
+  if @rows[at].tick != :open { return @refusal("{task} is already checked off") }
+  if blocker(@rows, at) is some(earlier) {
+    return @refusal("{task} waits for {mention(@rows, @counts(), earlier)}")
+  }
+
+  var rows = copy @rows, counts = @counts(), stdout = "Checked off {task}\n"
+  var moved: (Int, Today)? = none
+  if rows[at].when.repeat.is_empty() or @is_final {
+    rows[at].tick = :checked
+  } else {
+    moved = (at, @today)
+    stdout.add("Due again on {next_date(rows[at].when, @today)}\n")
+  }
+
+  for above in chain(rows, at) {
+    if above != at { counts[above] = true_count(rows, above) }
+  }
+
+  stdout.add(recounted_lines(rows, @counts(), counts))
+  for other, row in rows {
+    if row.tick == :open and blocker(@rows, other) is not none and blocker(rows, other) is none {
+      stdout.add("Now ready: {mention(rows, counts, other)}\n")
+    }
+  }
+
+  Outcome {
+    printed: CommandResult { stdout, stderr: warning(rows, counts) },
+    file: file_text(rows, counts, @newline(), moved),
+  }
+}
+
+// `name` is in lower case, with single spaces.
+fn Setup.done_by_name(self, typed: Str, name: Str) -> Outcome {
+  tasks = indexes(@rows).filter(at => @rows[at].tick != :no_box)
+  whole = tasks.filter(at => words(@rows, at).lower_ascii() == name)
+  partial = tasks.filter(at => words(@rows, at).lower_ascii().contains(name))
+  matches = if whole.is_empty() { partial } else { whole }
+  if matches.is_empty() { return @refusal("no task matches \"{typed}\"") }
+  open = matches.filter(at => @rows[at].tick == :open)
+  if open.size <= 1 { return @done_by_row(open.first() else matches[0]) }
+  choices = open.map(at => "\n  {mention(@rows, @counts(), at)}").join("")
+  @refusal("several tasks match, so give a line number{choices}")
+}
+
+// Runs the real `done` on a fresh copy of the file.
+fn Setup.run_done(self, task: Str) -> Outcome {
+  scenarios.write_file("plan.md", @file())
+  final = if @is_final { "--final" } else { "" }
+  printed = run_command("done plan.md '{task}' --today {@today.date} {final}")
+  Outcome { printed, file: read_file("plan.md") }
 }
 
 fn without_padding(text: Str) -> List<Text> {
@@ -176,43 +322,55 @@ fn with_file(text: Str, scene: fn()) {
   scenarios.run(main.main, autostart: false, files: [("plan.md", text)], scene)
 }
 
-test "show matches the model" (rows: Rows, wanted: Tag) with scenarios {
-  filter = if wanted == :untagged { "" } else { "--tag '{wanted.text.trim()}'" }
-  with_file(file_text(rows, "\n"), () => {
-    shown = run_command("show plan.md --today 2027-01-06 {filter}")
-    expect shown.exit_code == 0
-    expect without_padding(shown.stdout) == without_padding(agenda_text(rows, wanted))
+test "show matches the model" (rows: Rows, wanted: [Tag; 2], counts_are_true: Bool) with scenarios {
+  counts = counts_of(rows, counts_are_true)
+  with_file(file_text(rows, counts, "\n"), () => {
+    for today in Today.all {
+      for size in 0..=wanted.size {
+        named = wanted[..size].filter(tag => tag != :untagged)
+        filter = named.map(tag => "--tag '{tag.text.trim()}'").join(" ")
+        shown = run_command("show plan.md --today {today.date} {filter}")
+        expect (shown.exit_code, shown.stderr) == (0, warning(rows, counts))
+        expect without_padding(shown.stdout) == without_padding(agenda_text(rows, named, today))
+      }
+    }
   })
 }
 
 test "recount matches the model" (rows: Rows, is_crlf: Bool) with scenarios {
   newline = if is_crlf { "\r\n" } else { "\n" }
-  with_file(file_text(rows, newline), () => {
-    expect run_command("recount plan.md").exit_code == 0
-    expect read_file("plan.md") == file_text(rows, newline, List.filled_by(rows.size, at => at))
+  (was, now) = (counts_of(rows, false), counts_of(rows, true))
+  all_right = "Every count is right.\n"
+  stdout = if was == now { all_right } else { recounted_lines(rows, was, now) }
+  with_file(file_text(rows, was, newline), () => {
+    expect run_command("recount plan.md") == CommandResult { stdout }
+    expect read_file("plan.md") == file_text(rows, now, newline)
+    expect run_command("recount plan.md") == CommandResult { stdout: all_right }
   })
 }
 
-test "done matches the model, for every row" (rows: Rows, is_crlf: Bool, is_final: Bool)
-    with scenarios {
-  newline = if is_crlf { "\r\n" } else { "\n" }
-  options = if is_final { "--today 2027-01-06 --final" } else { "--today 2027-01-06" }
+test "done matches the model, for every row" (setup: Setup) with scenarios {
   with_file("", () => {
-    for at, row in rows {
-      is_offered = row.tick == :open and blocker(rows, at) is none
-      above = chain(rows, at).filter(other => other != at)
-      expected = if not is_offered {
-        file_text(rows, newline)
-      } else if row.when.next.is_empty() or is_final {
-        file_text(rows[..at] + [Row { ..row, tick: :checked }] + rows[at + 1..], newline, above)
-      } else {
-        file_text(rows, newline, above, moved: at)
-      }
+    for at in indexes(setup.rows) {
+      expect setup.run_done("{line_of(setup.rows, at)}") == setup.done_by_row(at)
+    }
+  })
+}
 
-      scenarios.write_file("plan.md", file_text(rows, newline))
-      outcome = run_command("done plan.md {line_of(rows, at)} {options}")
-      expect outcome.exit_code == if is_offered { 0 } else { 1 }
-      expect read_file("plan.md") == expected
+const names = [
+  ("Paint", "paint"),
+  (" buy  PAINT", "buy paint"),
+  ("ain", "ain"),
+  ("y p", "y p"),
+  ("TÂCHE", "tâche"),
+  ("tâche1", "tâche1"),
+  ("home", "home"),
+]
+
+test "done finds a task by name as the model does" (setup: Setup) with scenarios {
+  with_file("", () => {
+    for (typed, name) in names {
+      expect setup.run_done(typed) == setup.done_by_name(typed, name)
     }
   })
 }

@@ -31,6 +31,37 @@ test "a code block that would hide the rest of the file is refused" with scenari
   })
 }
 
+test "every command refuses a faulty file, and leaves it alone" with scenarios {
+  (fault, message) = each(
+    ("~~~", "this code block is never closed"),
+    ("- [x] b <2027-02-30>", "expected a real date, such as <2027-01-31> or <2027-01-31 +1w>"),
+    ("- [ ] b <2027-01-06> <2027-01-07>", "a task can have only one date"),
+  )
+  notes = "- [ ] a [9/9]\n{fault}\n"
+  with_notes(notes, () => {
+    expect run_command(each("show plan.md", "done plan.md 1", "recount plan.md"))
+      == CommandResult { exit_code: 1, stderr: "agenda: line 2: {message}\n" }
+    expect read_file("plan.md") == notes
+  })
+}
+
+test "a file that isn't UTF-8 is never rewritten" with scenarios {
+  var latin1 = copy "- [ ] a [9/9] caf".bytes
+  latin1.push(0xe9)
+  with_notes(latin1, () => {
+    expect run_command(each("done plan.md 1", "recount plan.md"))
+      == CommandResult { exit_code: 2, stderr: "agenda: \"plan.md\": it isn't UTF-8 text\n" }
+    expect scenarios.read_file_bytes("plan.md") == latin1
+  })
+}
+
+test "a wrong command line exits with 2 and changes nothing" with scenarios {
+  with_notes("- [ ] a", () => {
+    expect run_command("done plan.md " + each("", "1 1", "1 --today 2027-02-30")).exit_code == 2
+    expect read_file("plan.md") == "- [ ] a"
+  })
+}
+
 test "tags pass down, but not up or sideways" with scenarios {
   with_notes("# Home #home\n- [ ] Paint #diy\n  - [ ] Buy #shop #Home\n- [ ] Sweep\n", () => {
     paint = "  2  Paint  (Home)  #home #diy\n"

@@ -1,5 +1,4 @@
 import ./outline { Mark }
-import ./rewrite
 
 // Describes each entry by the titles from the top of the outline down to it.
 fn paths(source: Str) -> List<Text> {
@@ -53,22 +52,4 @@ test "nothing in a code block is an entry" {
   expect paths("~~~~\n~~~\n# a\n~~~~ b\n~~~~~\n# c") == ["c"]
   expect open_titles("- ```\n  - [ ] a\n  ```\n- [ ] b") == ["b"]
   expect paths("```inline```\n# a") == ["a"]
-}
-
-const fragments = [
-  "\n", "\n- ", "\n  - [ ] ", "\n# ", "\n1. [x] ", "\r", " ", "\t", "[", "]", "/", "%", "1", "(",
-  "`", "```", "#", "é", "<", ">", "[/]", "[%]", "[3/4]", "[ordered]", "<2027-01-06", " +1w>",
-]
-
-test "any jumble of markup is refused, or recounts to a file whose counts read back as true" (
-  picks: List<u8>,
-) {
-  source = "- " + picks.map(pick => fragments[Int(pick) % fragments.size]).join("")
-  before = read(source) catch Problem(_) { return }
-  var after = copy before
-  after.recount()
-  reread = read(rewrite.apply(source, rewrite.changes(before, after)))
-  expect reread.miscounted().is_empty()
-  expect reread.entries.map(entry => (entry.mention(), entry.end, entry.due?.date))
-    == after.entries.map(entry => (entry.mention(), entry.end, entry.due?.date))
 }

@@ -53,3 +53,18 @@ test "other brackets aren't counts" {
     each("a[1/2]", "[1/2](link)", "`[1/2]`", "[1/2/3]", "[1]", "[1/2", "[/] Begun")
   ).counts.is_empty()
 }
+
+test "a tag may have underscores, and one with punctuation after it stays in the title" {
+  call = entry("Call #my_mom!")
+  expect call.tags == ["my_mom"]
+  expect call.title == "Call #my_mom!"
+}
+
+test "a longer run of backticks doesn't end inline code" {
+  expect entry("` `` #a ` #b").tags == ["b"]
+}
+
+test "it takes four digits and a dash to look like a date" {
+  words = each("<x027-", "<2x27-", "<20x7-", "<202x-", "<20277") + "01-06>"
+  expect entry("[ ] {words}").title == words
+}

@@ -15,6 +15,12 @@ test "show lists the unfinished tasks, with their lines and places" with scenari
   })
 }
 
+test "line numbers are aligned on the right" with scenarios {
+  with_notes("- [ ] a" + "\n".repeat(9) + "- [ ] b", () => {
+    expect run_command("show plan.md").stdout == "Anytime\n   1  a\n  10  b\n"
+  })
+}
+
 test "a file that can't be read exits with 2" with scenarios {
   with_notes([0xff], () => {
     expect run_command("show other.md")
@@ -180,6 +186,13 @@ test "done checks the box, updates the counts above it and says what's next" wit
     expect read_file("plan.md") == "# Shed [1/2] [ordered]\n1. [x] Base\n2. [ ] Walls\n"
     expect run_command("done plan.md 2")
       == CommandResult { exit_code: 1, stderr: "agenda: line 2: Base is already checked off\n" }
+  })
+}
+
+test "a title's control characters stay in the file, and never reach the terminal" with scenarios {
+  with_notes("- [ ] a\u{1b}b", () => {
+    expect run_command("done plan.md 1").stdout == "Checked off line 1: a\u{fffd}b\n"
+    expect read_file("plan.md") == "- [x] a\u{1b}b"
   })
 }
 

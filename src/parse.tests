@@ -53,3 +53,31 @@ test "nothing in a code block is an entry" {
   expect open_titles("- ```\n  - [ ] a\n  ```\n- [ ] b") == ["b"]
   expect paths("```inline```\n# a") == ["a"]
 }
+
+test "a fence takes three signs, and only backticks can't come again on its line" {
+  expect paths(each("~~a", "``a") + "\n# b") == ["b"]
+  expect paths("~~~ `a`\n# b\n~~~\n# c") == ["c"]
+}
+
+test "a tab after spaces still stops at the fourth column" {
+  expect paths("    - a\n" + each(" ", "  ", "   ") + "\t- b\n     - c") == ["a", "b", "b/c"]
+}
+
+test "even the deepest heading is above every item" {
+  expect paths("##### a\n###### b\n- c\n\nThinking.\n- d") == ["a", "a/b", "a/b/c", "a/b/d"]
+}
+
+test "blank lines alone end nothing" { expect paths("- a\n\n \n\r\n  - b") == ["a", "a/b"] }
+
+test "a heading or an item with no words is an entry, with either line ending" {
+  expect paths(["#", "-", "  - a"].join(each("\n", "\r\n"))) == ["", "/", "//a"]
+}
+
+test "only a space, x or X makes a box" {
+  sign = Char(u8(each(0x20..0x7f)))
+  expect (read("- [{sign}] a").entries[0].mark is not none) == (sign is ' ' | 'x' | 'X')
+}
+
+test "underlines, quotes and HTML comments have no special meaning" {
+  expect paths("a\n===\n> - [ ] b\n<!--\n- [ ] c\n-->") == ["c"]
+}

@@ -3,47 +3,12 @@
 import ./problem { Problem }
 
 const digits = ascii_set("0123456789")
-const one_off = "<2027-01-06>"
-const weekly = "<2027-01-06 +1w>"
 
-const fragments = [
-  "\n",
-  "\n- ",
-  "\n  - [ ] ",
-  "\n# ",
-  "\n1. [x] ",
-  "\r",
-  " ",
-  "\t",
-  "[",
-  "]",
-  "/",
-  "%",
-  "1",
-  "(",
-  "`",
-  "```",
-  "#",
-  "é",
-  "<",
-  ">",
-  "[/]",
-  "[%]",
-  "[3/4]",
-  "[ordered]",
-  "<2027-01-06",
-  " +1w>",
-  "\n## [ ] ",
-  "\n\t* [ ] ",
-  "\n- [X] ",
-  "[ ]",
-  " [10/10]",
-  " [100%]",
-  "2027-01-06",
-  "\u{feff}",
-  one_off,
-  weekly,
-]
+const line_starts = ["\n", "\n- ", "\n  - [ ] ", "\n\t* [ ] ", "\n# ", "\n## [ ] ", "\n1. [x] "]
+const markers = ["[/]", "[%]", "[3/4]", " [10/10]", " [100%]", "[ordered]", "[ ]", "[X] "]
+const dates = ["<2027-01-06", " +1w>", "2027-01-06", "<2027-01-06>", "<2027-01-06 +1w>"]
+const signs = ["[", "]", "/", "%", "1", "(", "`", "```", "#", "é", "<", ">"]
+const spaces = ["\r", " ", "\t", "\u{feff}"]
 
 table Opening | text: Str {
   item        | "- "
@@ -52,6 +17,7 @@ table Opening | text: Str {
 }
 
 fn jumble(opening: Opening, picks: [u8]) -> Text {
+  fragments = line_starts[..] + markers + dates + signs + spaces
   opening.text + picks.map(pick => fragments[Int(pick) % fragments.size]).join("")
 }
 

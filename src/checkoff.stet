@@ -94,7 +94,7 @@ pub fn check_off(edit notes: Outline, task: Size, today: Date, is_final: Bool) {
     outline.only_counts_above_follow((old notes).entries, notes.entries, task)
       and if repeats {
         only_date_advances(was, notes.entries[task])
-          and notes.entries[task].due?.date == next_date(was, today)
+          and notes.entries[task].due?.date == new_date(old notes, task, today, is_final)
       } else {
         only_box_is_checked(was, notes.entries[task])
       }
@@ -130,12 +130,15 @@ pub spec fn is_allowed(notes: Outline, task: Int, today: Date, is_final: Bool) -
   entry = notes.entries.get(task) else return false
   repeats = entry.due?.repeat is not none and not is_final
   is_offered = entry.is_open() and ordering.is_free(notes, task)
-  is_offered and (not repeats or next_date(entry, today) is not none)
+  is_offered and (not repeats or new_date(notes, task, today, is_final) is not none)
 }
 
 // The date that a check-off gives the task, or none if it checks the task's box instead.
 pub spec fn new_date(notes: Outline, task: Int, today: Date, is_final: Bool) -> Date? {
-  if is_final { none } else { next_date(try notes.entries.get(task), today) }
+  entry = try notes.entries.get(task)
+  due = try entry.due
+  repeat = try due.repeat
+  if is_final { none } else { repeat.next(due.date, today) }
 }
 
 pub spec fn only_box_is_checked(before: Entry, after: Entry) -> Bool {

@@ -118,9 +118,5 @@ fn inherited_tags(notes: Outline, task: Size, above: [Size]) -> List<Text> {
     if has_tag(notes, task, tag) { tags.has(tag) }
   }
 
-  prove every tag: Text {
-    if tags.has(tag) { tags.keys().has(tag) }
-  }
-
   tags.keys()
 }

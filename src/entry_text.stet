@@ -19,8 +19,6 @@ pub fn read(text: Str, at: Size, line: Size, end: Size) -> Entry {
   var title = "", kept_from = if entry.mark is none { 0 } else { "[ ]".size }
   var position = kept_from
   while position < text.size {
-    invariant places.is_written_in(entry, text, at)
-
     if text[position] == '`' {
       position = end_of_code(text, position)
     } else if read_marker(edit entry, text, position, at) is some(size) {

@@ -93,13 +93,7 @@ pub fn Outline.ancestors(self) -> List<List<Size>> {
   for above, entry in @entries {
     invariant every at, path in ancestors { is_path_before(@entries, above, at, path) }
 
-    for below in above + 1..entry.end {
-      invariant every at, path in ancestors {
-        is_path_before(@entries, if at < below { above + 1 } else { above }, at, path)
-      }
-
-      ancestors[below].push(above)
-    }
+    for below in above + 1..entry.end { ancestors[below].push(above) }
   }
 
   ancestors

@@ -71,6 +71,8 @@ pub fn Repeat.next(self, due: Date, today: Date) -> Date? {
     }
     :catch_up => {
       missed = max(@units_between(due, today), 0) / @unit.size / @count
+
+      // No earlier date on the schedule is after today, so there are only two to try.
       prove every intervals in 1..missed {
         every date: Date {
           if @lands_on(due, intervals, date) { date <= today }

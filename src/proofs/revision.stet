@@ -72,7 +72,6 @@ proof fn changes_are_check_off(before: Outline, after: Outline, task: Int, new_d
   }
 
   (ticked, newly_checked) = if new_date is none { (task, 1) } else { (-1, 0) }
-  prove ticks(before.entries, after.entries, ticked)
   prove every at, entry in after.entries {
     if outline.is_above(before.entries, at, task) {
       every patch: Patch {

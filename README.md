@@ -58,19 +58,41 @@ Headings (`#` to `######`, at the left margin) nest by level, and list items (`-
 | `<2027-01-06 .+1w>` | a date that moves to one interval after today |
 
 ## What's proved
-These hold for every outline, once it has been read:
-- A task is offered exactly when no earlier step of an ordered list is unfinished, and one that
-  isn't offered can't be checked off. The first unfinished task in the file is always offered.
-- With no tag filter, the agenda has every unfinished task once, and no finished one.
-- After a recount, every count equals the boxes beneath it. After a check-off, the counts above the
-  task do, and no count has gone from right to wrong. A percentage is 100 only if all are checked.
-- A check-off changes only the task's box or its date, and the counts above it. A refused one
-  changes nothing.
-- A repeating date only moves forward, and with `++` or `.+` it lands after today.
+The proofs start from the outline that the parser finds in a file, and hold for every file.
+- **Reading.** Each box, date and count that's found is really in the file, at that place and on its
+  entry's line. Whatever is beneath an entry is also beneath those above that one.
+- **Checking off.** The new text is the old one, byte for byte, except for an `x` in the task's box
+  or its new date, and the counts above the task, which become true. No count goes from right to
+  wrong. Once the task is found, it's refused only if it's finished, waiting or out of dates.
+- **Counts.** A recount rewrites every wrong count and no other byte. A true count is written as the
+  checked boxes beneath it over all of them, or as that percentage rounded down, which is 100 only
+  if all are checked. An outline gets a warning exactly when it has a wrong count.
+- **Order.** A task is offered exactly when no earlier step of an ordered list is unfinished. The
+  first unfinished task in the file is always offered. A waiting task names one that holds it up,
+  and that isn't waiting itself.
+- **The agenda** has each unfinished task that has all the wanted tags, once, and nothing else. A
+  task has just its own tags and those above it, and is given just the entries above it as its
+  place. Unless it's waiting, it's in the section for its date.
+- **Repeats.** The next date is exactly the one that `+`, `++` or `.+` calls for, short months
+  included. It's always later than the old one, and with `++` or `.+` it's after today.
+- **Names.** A number only ever picks the task on that line. Words only pick a task whose title has
+  them, and never if another task fits better, or another unfinished one fits as well.
 
 ## What's only tested
-Reading the Markdown into an outline, and writing the changes back with every other byte kept, are
-only tested. So are passing tags down, finding a task by name, the exact next date, grouping by date,
-and the printed text, including how a count is spelled. All three commands are compared with a plain
-model on generated outlines. Simulated crashes and simultaneous runs test that the file is never half
-written and that no check-off is lost.
+- **Understanding the Markdown:** that every entry and marker is found and nothing in prose or code
+  is, which entry is beneath which, and how titles, tags, `[ordered]` and repeats are read. Also that
+  a changed file reads back as the same outline.
+- **Finding a task:** that a name which fits is accepted, and that its case and spacing are ignored.
+- **What's printed:** the agenda's sorting and layout, the summaries, the refusals, and the lines
+  that a warning names.
+- **The command around the proved parts:** that the options reach them, that `show` recounts first,
+  that the warning is about the file as it now stands, and that the new text is what's saved.
+  Simulated crashes and simultaneous runs test that the file is never half written and that no
+  check-off is lost.
+
+On generated outlines, each command's file, messages and exit code are compared with a plain model's,
+apart from the agenda's padding. Jumbled markup is recounted, checked off and read back.
+
+## What's checked as it runs
+The proofs don't rule out a panic. If two changes overlapped or cut a character in two, the command
+would stop before it saved anything.

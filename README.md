@@ -75,14 +75,15 @@ The proofs start from the outline that the parser finds in a file, and hold for 
   place. Unless it's waiting, it's in the section for its date.
 - **Repeats.** The next date is exactly the one that `+`, `++` or `.+` calls for, short months
   included. It's always later than the old one, and with `++` or `.+` it's after today.
-- **Names.** A number only ever picks the task on that line. Words only pick a task whose title has
-  them, and never if another task fits better, or another unfinished one fits as well.
+- **Names.** A number only ever picks the task on that line. Words, once their case and spacing are
+  evened out, only pick a task whose title has them, and never if another task fits better, or
+  another unfinished one fits as well.
 
 ## What's only tested
 - **Understanding the Markdown:** that every entry and marker is found and nothing in prose or code
   is, which entry is beneath which, and how titles, tags, `[ordered]` and repeats are read. Also that
   a changed file reads back as the same outline.
-- **Finding a task:** that a name which fits is accepted, and that its case and spacing are ignored.
+- **Finding a task:** that a name which fits is accepted, and evening out its case and spacing.
 - **What's printed:** the agenda's sorting and layout, the summaries, the refusals, and the lines
   that a warning names.
 - **The command around the proved parts:** that the options reach them, that `show` recounts first,

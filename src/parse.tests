@@ -81,3 +81,10 @@ test "only a space, x or X makes a box" {
 test "underlines, quotes and HTML comments have no special meaning" {
   expect paths("a\n===\n> - [ ] b\n<!--\n- [ ] c\n-->") == ["c"]
 }
+
+test "a fence that's quoted inside a code block doesn't close it" {
+  docstring = "```python\ndef f():\n    '''\n    ```python\n    f()\n    ```\n    '''\n```\n"
+  expect open_titles("{docstring}- [ ] File taxes\n```sh\nmake\n```\n- [ ] Ship")
+    == ["File taxes", "Ship"]
+  expect paths("```\nWrite:\n    ```\n    - [ ] Sample [3/4]\n    ```\n```\n- a") == ["a"]
+}

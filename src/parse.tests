@@ -88,3 +88,55 @@ test "a fence that's quoted inside a code block doesn't close it" {
     == ["File taxes", "Ship"]
   expect paths("```\nWrite:\n    ```\n    - [ ] Sample [3/4]\n    ```\n```\n- a") == ["a"]
 }
+
+// Where a task's code block goes: what comes before its opening fence, and before its other lines.
+table Place    | opening: Str | indent: Str {
+  margin       | ""           | ""
+  under_task   | "  "         | "  "
+  under_by_tab | "\t"         | "\t"
+  on_bullet    | "  1. "      | "     "
+}
+
+table Opener | fence: Str | words: Str {
+  backticks  | "```"      | ""
+  labeled    | "```"      | "sh"
+  tildes     | "~~~"      | ""
+  long       | "````"     | " md"
+}
+
+// Lines that Markdown takes as code, in any of those blocks.
+table Code       | text: Str {
+  blank          | ""
+  comment        | "# Code [3/4]"
+  sample         | "- [ ] Code"
+  deep_sample    | "    - [ ] Code"
+  short_fence    | "``"
+  labeled_fence  | "```sh"
+  deep_backticks | "    ```"
+  deep_tildes    | "    ~~~~~~~~"
+  tabbed_fence   | "\t\t````"
+}
+
+// A closing fence may be a little further in than the opening one.
+type Slack = Int where 0 <= it <= 1
+
+data Block { place: Place, opener: Opener, lines: List<Code>, slack: Slack }
+
+fn Block.text(self) -> Text {
+  code = @lines.map(line => "{@place.indent}{line.text}\n").join("")
+  closing = "{@place.indent}{" ".repeat(@slack)}{@opener.fence}\n"
+  "{@place.opening}{@opener.fence}{@opener.words}\n{code}{closing}"
+}
+
+test "among any code blocks, the tasks are just those that were written outside them" (
+  blocks: List<Block>,
+) {
+  var source = "", written = List<Text>()
+  for at, block in blocks {
+    written.push("Task {at}")
+    source.add("- [ ] Task {at}\n{block.text()}")
+  }
+
+  expect open_titles(source) == written
+  expect read(source).entries.all(entry => entry.counts.is_empty())
+}

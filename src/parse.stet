@@ -8,6 +8,7 @@ const blanks = ascii_set(" \t")
 const digits = ascii_set("0123456789")
 const byte_order_mark = "\u{feff}"
 const tab_width = 4
+const code_indent = 4
 const deepest_heading = 6
 
 // A line, and the offset in the file at which it starts.
@@ -17,7 +18,7 @@ data Line { number: Size, at: Size, text: Str }
 data Unclosed { index: Size, level: Int }
 
 // The run of backticks or tildes that opened a code block.
-data Fence { line: Size, sign: u8, size: Size }
+data Fence { line: Size, column: Int, sign: u8, size: Size }
 
 type Builder { entries: List<Entry> = [], unclosed: List<Unclosed> = [] }
   claim every at, entry in @entries { at < entry.end <= @entries.size }
@@ -47,7 +48,7 @@ pub fn read(source: Str) -> Outline {
     }
 
     if fence is some(open) {
-      if open.is_closed_by(line.text.trim()) { fence = none }
+      if open.is_closed_by(line.text) { fence = none }
       continue
     }
 
@@ -96,16 +97,19 @@ fn lines_of(source: Str) -> List<Line> {
 
 // A fence may follow a bullet. Backticks that come again on their line are inline code.
 fn opening_fence(line: Line) -> Fence? {
-  text = line.text[(item_start(line.text) else 0)..].trim_start().bytes
+  start = item_start(line.text) else line.text.bytes.skip(0, blanks)
+  text = line.text.bytes[start..]
   sign = try text.first()
   if sign is not '`' | '~' { return none }
   size = text.find_where(byte => byte != sign) else text.size
   if size < 3 or (sign == '`' and text[size..].has('`')) { return none }
-  Fence { line: line.number, sign, size }
+  Fence { line: line.number, column: width(line.text.bytes[..start]), sign, size }
 }
 
+// A fence that's well to the right of the opening one is part of the code, as in a docstring.
 fn Fence.is_closed_by(self, text: Str) -> Bool {
-  text.size >= @size and text.bytes.all(byte => byte == @sign)
+  signs = text.trim().bytes
+  signs.size >= @size and signs.all(byte => byte == @sign) and indent(text) < @column + code_indent
 }
 
 fn Builder.add(edit self, level: Int, line: Line, start: Size) {
@@ -123,13 +127,18 @@ fn Builder.close(edit self, level: Int) {
 }
 
 // A heading's level is its number of #s. Every item is deeper, by the column that it starts in.
-fn item_level(text: Str) -> Int {
+fn item_level(text: Str) -> Int { deepest_heading + 1 + indent(text) }
+
+fn indent(text: Str) -> Int { width(text.bytes.span(blanks)) }
+
+// Counts the columns that the blanks and bullet at the start of a line take up.
+fn width(start: [u8]) -> Int {
   var column = 0
-  for byte in text.bytes.span(blanks) {
+  for byte in start {
     column += if byte == '\t' { tab_width - column % tab_width } else { 1 }
   }
 
-  deepest_heading + 1 + column
+  column
 }
 
 // If this line is a heading, returns where its words start.

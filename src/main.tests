@@ -37,6 +37,19 @@ test "a code block that would hide the rest of the file is refused" with scenari
   })
 }
 
+test "a code block that's left open is refused, even if a later fence would end it" with scenarios {
+  notes = each(
+    "- [ ] Build\n  ```sh\n  make\n- [ ] Ship\n  ```sh\n  make ship\n  ```\n",
+    "    parse(text)\n    ~~~~~~~~~~~\n\n- [ ] Fix this\n\n    print(result)\n    ~~~~~~~~~~~~~\n",
+  )
+  with_notes(notes, () => {
+    expect run_command("show plan.md") == CommandResult {
+      exit_code: 1,
+      stderr: "agenda: line 2: this code block isn't closed before the task on line 4\n",
+    }
+  })
+}
+
 test "every command refuses a faulty file, and leaves it alone" with scenarios {
   (fault, message) = each(
     ("~~~", "this code block is never closed"),

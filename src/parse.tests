@@ -122,21 +122,33 @@ type Slack = Int where 0 <= it <= 1
 
 data Block { place: Place, opener: Opener, lines: List<Code>, slack: Slack }
 
-fn Block.text(self) -> Text {
+fn Block.text(self, is_closed: Bool) -> Text {
   code = @lines.map(line => "{@place.indent}{line.text}\n").join("")
-  closing = "{@place.indent}{" ".repeat(@slack)}{@opener.fence}\n"
+  closing = if is_closed { "{@place.indent}{" ".repeat(@slack)}{@opener.fence}\n" } else { "" }
   "{@place.opening}{@opener.fence}{@opener.words}\n{code}{closing}"
+}
+
+// Each block follows a task of its own.
+fn tasks_with(blocks: [Block]) -> Text {
+  blocks.map(block => "- [ ] Task\n{block.text(is_closed: true)}").join("")
 }
 
 test "among any code blocks, the tasks are just those that were written outside them" (
   blocks: List<Block>,
 ) {
-  var source = "", written = List<Text>()
-  for at, block in blocks {
-    written.push("Task {at}")
-    source.add("- [ ] Task {at}\n{block.text()}")
-  }
-
-  expect open_titles(source) == written
+  source = tasks_with(blocks)
+  expect open_titles(source) == List<Text>.filled(blocks.size, "Task")
   expect read(source).entries.all(entry => entry.counts.is_empty())
+}
+
+// At the margin, Markdown itself runs such a block on to the next fence.
+type IndentedBlock = Block where it.place != :margin
+
+test "an indented block that's left open is refused, whatever tasks and blocks follow it" (
+  before: List<Block>,
+  open: IndentedBlock,
+  after: List<Block>,
+) {
+  source = "{tasks_with(before)}- [ ] Task\n{open.text(is_closed: false)}{tasks_with(after)}"
+  expect read(source) fails Problem(_)
 }

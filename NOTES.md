@@ -25,7 +25,8 @@
 - The file has to be UTF-8. Its line endings, byte-order mark and permissions are kept.
 - Every command refuses a file, naming the line, if a code fence is never closed, a task has two
   dates, or something on a task starts like `<2027-` and isn't a valid date.
-- A fence that's four or more columns to the right of the one that opened its block is just code.
+- A fence that's four or more columns to the right of the one that opened its block is just code. A
+  task that's inside a block but to the left of its fence is refused, as a sign that it was left open.
 - A date on a line with no box is prose, and dates don't pass down.
 - A tab indents to the next fourth column. A paragraph after a blank line ends the items that it isn't
   indented under. Underlined headings, quotes and HTML comments have no special meaning.

@@ -36,6 +36,8 @@ pub fn read(text: Str, at: Size, line: Size, end: Size) -> Entry {
   entry
 }
 
+pub fn has_box(text: Str) -> Bool { read_mark(text, 0) is not none }
+
 fn read_mark(text: Str, at: Size) -> Mark? {
   ['[', sign, ']', ..] = text.bytes else return none
   if sign is not ' ' | 'x' | 'X' { return none }

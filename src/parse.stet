@@ -48,6 +48,7 @@ pub fn read(source: Str) -> Outline {
     }
 
     if fence is some(open) {
+      if open.hides_task(line.text) { fail Problem.hidden_task(open.line, line.number) }
       if open.is_closed_by(line.text) { fence = none }
       continue
     }
@@ -110,6 +111,13 @@ fn opening_fence(line: Line) -> Fence? {
 fn Fence.is_closed_by(self, text: Str) -> Bool {
   signs = text.trim().bytes
   signs.size >= @size and signs.all(byte => byte == @sign) and indent(text) < @column + code_indent
+}
+
+// A task to the left of the fence may be unindented code, or may follow a block that was left open.
+// Guessing wrong would either rewrite the code or hide the task.
+fn Fence.hides_task(self, text: Str) -> Bool {
+  start = heading_start(text) else item_start(text) else return false
+  indent(text) < @column and entry_text.has_box(text[start..])
 }
 
 fn Builder.add(edit self, level: Int, line: Line, start: Size) {

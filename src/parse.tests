@@ -48,10 +48,15 @@ test "a byte-order mark and CR LF are allowed, and count in offsets" {
 }
 
 test "nothing in a code block is an entry" {
-  expect paths("- a\n  ```sh\n# b\n- [ ] c\n~~~\n  ```\n  - d") == ["a", "a/d"]
+  expect paths("- a\n  ```sh\n# b\n- c\n  - [ ] c\n~~~\n  ```\n  - d") == ["a", "a/d"]
   expect paths("~~~~\n~~~\n# a\n~~~~ b\n~~~~~\n# c") == ["c"]
   expect open_titles("- ```\n  - [ ] a\n  ```\n- [ ] b") == ["b"]
   expect paths("```inline```\n# a") == ["a"]
+}
+
+test "any task to the left of its block's fence is refused" {
+  task = each("- [ ] b", " 1. [x] b", "## [ ] b")
+  expect read("- a\n  ```\n{task}\n  ```") fails Problem.hidden_task(2, 3)
 }
 
 test "a fence takes three signs, and only backticks can't come again on its line" {

@@ -114,3 +114,16 @@ test "what only looks like a marker is kept, on the very lines that change" {
   expect check_off_line(source, 2, is_final: true).text
     == "# [100%] {above}- [x] {own} <2027-01-06 +1w> é"
 }
+
+test "numbers in a link, or in brackets that are joined to a word, are kept" {
+  words = each(
+    "Review [Split the parser [2/5]](https://example.com/7)",
+    "Read [[Notes [1/2]]]",
+    "Read [1/2][thread]",
+    "Read [it](https://example.com \"Part [1/2]\")",
+    "Check odds[0][1/2] and sum([1/2])",
+  )
+  source = "- [ ] {words}\n  - [ ] a"
+  expect recount(source).text == source
+  expect check_off_line(source, 2).text == "- [ ] {words}\n  - [x] a"
+}

@@ -127,3 +127,44 @@ test "numbers in a link, or in brackets that are joined to a word, are kept" {
   expect recount(source).text == source
   expect check_off_line(source, 2).text == "- [ ] {words}\n  - [x] a"
 }
+
+// Ways to write some brackets on a line, and whether they're a marker there.
+table Context  | before: Str   | after: Str | is_marker: Bool {
+  alone        | ""            | ""         | true
+  aside        | "("           | ")"        | true
+  in_sentence  | "(see "       | " here),"  | true
+  after_marker | "[ordered]"   | ""         | true
+  after_link   | "[a](b_(c)) " | ""         | true
+  after_code   | "`[` "        | " `]`"     | true
+  joined       | "a"           | ""         | false
+  subscript    | "a[0]"        | ""         | false
+  argument     | "f("          | ")"        | false
+  code         | "`a "         | " b`"      | false
+  link         | ""            | "(url)"    | false
+  reference    | ""            | "[label]"  | false
+  label        | "[a]"         | ""         | false
+  in_link      | "[a [b] "     | " c](url)" | false
+  in_wiki_link | "[[a "        | "]]"       | false
+  link_title   | "[a](b_(c) '" | " [d]')"   | false
+  titled_link  | "[a](b 'c "   | "')"       | false
+}
+
+fn line_of(contexts: [Context], marker: Str, otherwise: Str) -> Text {
+  phrases = contexts.map(context => {
+    "{context.before}{if context.is_marker { marker } else { otherwise }}{context.after}"
+  })
+
+  "- [ ] {phrases.join(" ")}"
+}
+
+test "whatever else is on the line, a recount changes the counts and none of the user's words" (
+  contexts: List<Context>,
+) {
+  (stale, counted) = each(("[2/5]", "[0/0]"), ("[40%]", "[0%]"))
+  expect recount(line_of(contexts, stale, stale)).text == line_of(contexts, counted, stale)
+}
+
+test "whatever else is on the line, only a marker orders a list" (contexts: List<Context>) {
+  expect parse.read(line_of(contexts, "[ordered]", "[ordered]")).entries[0].is_ordered
+    == contexts.any(context => context.is_marker)
+}

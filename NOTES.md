@@ -32,8 +32,9 @@
   indented under. Underlined headings, quotes and HTML comments have no special meaning.
 - A tag starts a word, begins with a letter, and goes on with letters, digits, `-`, `_` or `/`. Tags and
   task names ignore case. With several `--tag`s, a task needs them all.
-- Brackets that are joined to the word before them, or are a link's text, aren't a marker. Nor is a
-  `[/]` in the place of a box, and only a space, `x` or `X` makes a box.
+- Brackets aren't a marker if they're joined to the word before them, are part of a link, or are inside
+  or touch other square brackets that aren't one. Nor is a `[/]` in the place of a box, and only a
+  space, `x` or `X` makes a box.
 - A count leaves out its own line's box. A percentage is rounded down, and is 0 if there are no boxes.
 - A task and its subtasks are offered together, and checking off one never checks off another.
 - `[ordered]` orders only the direct children. A waiting task is listed under Waiting even if it's

@@ -1,6 +1,7 @@
 // Reads what a heading or a list item says: its box, its title and the markers among its words.
 import time { Date }
 import unicode
+import ./markup
 import ./outline { Due, Entry, Mark }
 import ./places
 import ./problem { Problem }
@@ -15,13 +16,14 @@ pub fn read(text: Str, at: Size, line: Size, end: Size) -> Entry {
   claim if succeeds { result.line == line and result.end == end }
   claim if succeeds { places.is_written_in(result, text, at) }
 
+  markers = markup.marker_starts(text, has_marker_shape)
   var entry = Entry { line, title: "", end, mark: read_mark(text, at) }
   var title = "", kept_from = if entry.mark is none { 0 } else { "[ ]".size }
   var position = kept_from
   while position < text.size {
     if text[position] == '`' {
-      position = end_of_code(text, position)
-    } else if read_marker(edit entry, text, position, at) is some(size) {
+      position = markup.end_of_code(text, position)
+    } else if read_marker(edit entry, text, position, at, markers) is some(size) {
       title.add(text[kept_from..position])
       position += size
       kept_from = position
@@ -45,8 +47,15 @@ fn read_mark(text: Str, at: Size) -> Mark? {
   Mark { at: at + 1, is_checked: sign != ' ' }
 }
 
-// If a marker starts at `position`, adds it to the entry and returns its size.
-fn read_marker(edit entry: Entry, text: Str, position: Size, at: Size) -> Size? {
+// If a date or one of the `markers` starts at `position`, adds it to the entry and returns its
+// size.
+fn read_marker(
+  edit entry: Entry,
+  text: Str,
+  position: Size,
+  at: Size,
+  markers: Set<Size>,
+) -> Size? {
   proved require places.is_written_in(entry, text, at)
   claim places.is_written_in(entry, text, at)
 
@@ -59,7 +68,8 @@ fn read_marker(edit entry: Entry, text: Str, position: Size, at: Size) -> Size? 
     return close + 1
   }
 
-  if rest.starts_with(ordered) and stands_alone(text, position, position + ordered.size) {
+  if not markers.has(position) { return none }
+  if rest.starts_with(ordered) {
     entry.is_ordered = true
     return ordered.size
   }
@@ -69,7 +79,6 @@ fn read_marker(edit entry: Entry, text: Str, position: Size, at: Size) -> Size? 
 
   // Some editors write [/] in place of a box, for a task that has been started.
   if position == 0 and text[..end] == "[/]" { return none }
-  if not stands_alone(text, position, end) { return none }
   entry.counts.push(Count { at: at + position, end: at + end, style, text: text[position..end] })
   size
 }
@@ -91,11 +100,7 @@ fn count_shape(text: [u8]) -> (Style, Size)? {
   if text.get(close) == ']' { (style, close + 1) } else { none }
 }
 
-// Brackets are a marker unless they're joined to a word, as in a[1/2], or are a link's text.
-fn stands_alone(text: Str, start: Size, end: Size) -> Bool {
-  (start == 0 or text[start - 1].is_space() or text[start - 1] is '(' | ']')
-    and text.get(end) != '('
-}
+fn has_marker_shape(pair: [u8]) -> Bool { pair == ordered or count_shape(pair) is not none }
 
 // Whatever starts like <2027- has to be a date, so that a typo can't make a deadline vanish.
 fn looks_like_date(text: [u8]) -> Bool {
@@ -112,19 +117,6 @@ fn read_due(text: Str, at: Size) -> Due? {
   date = try Date.parse(day)
   repeat = rest else return Due { at, date }
   Due { at, date, repeat: try Repeat.parse(repeat.trim()) }
-}
-
-// Inline code ends at the next run of as many backticks. If there's none, the run is just text.
-fn end_of_code(text: Str, start: Size) -> Size {
-  after_opening = text.bytes.skip(start, "`")
-  var position = after_opening
-  while text.bytes[position..].find('`') is some(distance) {
-    run_start = position + distance
-    position = text.bytes.skip(run_start, "`")
-    if position - run_start == after_opening - start { return position }
-  }
-
-  after_opening
 }
 
 fn read_tag(text: Str, position: Size) -> Text? {

@@ -1,0 +1,72 @@
+// Tells the brackets that can be markers from those in inline code, in links or joined to words.
+
+data Span { at: Size, end: Size }
+
+// Inline code ends at the next run of as many backticks. If there's none, the run is just text.
+pub fn end_of_code(text: Str, start: Size) -> Size {
+  after_opening = text.bytes.skip(start, "`")
+  var position = after_opening
+  while text.bytes[position..].find('`') is some(distance) {
+    run_start = position + distance
+    position = text.bytes.skip(run_start, "`")
+    if position - run_start == after_opening - start { return position }
+  }
+
+  after_opening
+}
+
+// Returns where each marker starts. Brackets that touch are judged together, since [1/2][50%] is
+// two counts but [1/2][label] is a link.
+pub fn marker_starts(text: Str, has_marker_shape: fn([u8]) -> Bool) -> Set<Size> {
+  spans = outermost_brackets(text)
+  var starts = Set<Size>(), first = 0
+  for last, span in spans {
+    if spans.get(last + 1)?.at == span.end { continue }
+    touching = spans[first..=last]
+    first = last + 1
+    if not starts_word(text, touching[0].at) or text.get(span.end) == '(' { continue }
+    if touching.all(pair => has_marker_shape(text.bytes[pair.at..pair.end])) {
+      for pair in touching { starts.add(pair.at) }
+    }
+  }
+
+  starts
+}
+
+// A word may start with parentheses.
+fn starts_word(text: Str, at: Size) -> Bool {
+  before = text.bytes[..at].find_last_where(byte => byte != '(') else return true
+  text[before].is_space()
+}
+
+// Lists the pairs of square brackets that aren't inside code, another pair or a link's (address).
+fn outermost_brackets(text: Str) -> List<Span> {
+  var spans = List<Span>(), brackets = List<Size>(), parentheses = List<Size>()
+  var position = 0
+  while position < text.size {
+    match text[position] {
+      '`' => {
+        position = end_of_code(text, position)
+        continue
+      }
+      '[' => brackets.push(position)
+      ']' => if brackets.pop() is some(at) {
+        drop_after(edit spans, at)
+        spans.push(Span { at, end: position + 1 })
+      }
+      '(' => if spans.last()?.end == position or not parentheses.is_empty() {
+        parentheses.push(position)
+      }
+      ')' => if parentheses.pop() is some(at) { drop_after(edit spans, at) }
+      else => {}
+    }
+
+    position += 1
+  }
+
+  spans
+}
+
+fn drop_after(edit spans: List<Span>, at: Size) {
+  spans.truncate(spans.partition_point(span => span.at < at))
+}

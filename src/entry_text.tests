@@ -68,3 +68,9 @@ test "it takes four digits and a dash to look like a date" {
   words = each("<x027-", "<2x27-", "<20x7-", "<202x-", "<20277") + "01-06>"
   expect entry("[ ] {words}").title == words
 }
+
+test "a backtick after a backslash doesn't start inline code" {
+  task = entry("[ ] Escape \\` by <2027-01-05> in `a [1/2] b`")
+  expect task.due?.date == Date.of(2027, 1, 5)
+  expect task.counts.is_empty()
+}

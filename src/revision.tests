@@ -136,14 +136,19 @@ table Context  | before: Str   | after: Str | is_marker: Bool {
   after_marker | "[ordered]"   | ""         | true
   after_link   | "[a](b_(c)) " | ""         | true
   after_code   | "`[` "        | " `]`"     | true
+  after_escape | "\\` \\[ "    | " \\] \\`" | true
   joined       | "a"           | ""         | false
   subscript    | "a[0]"        | ""         | false
   argument     | "f("          | ")"        | false
   code         | "`a "         | " b`"      | false
+  escaped      | "\\"          | ""         | false
+  late_code    | "\\` `a "     | " b`"      | false
+  path_code    | "\\\\`a "     | " b\\`"    | false
   link         | ""            | "(url)"    | false
   reference    | ""            | "[label]"  | false
   label        | "[a]"         | ""         | false
   in_link      | "[a [b] "     | " c](url)" | false
+  escaped_link | "[a \\] "     | " b](url)" | false
   in_wiki_link | "[[a "        | "]]"       | false
   link_title   | "[a](b_(c) '" | " [d]')"   | false
   titled_link  | "[a](b 'c "   | "')"       | false

@@ -35,6 +35,7 @@
 - Brackets aren't a marker if they're joined to the word before them, are part of a link, or are inside
   or touch other square brackets that aren't one. Nor is a `[/]` in the place of a box, and only a
   space, `x` or `X` makes a box.
+- A backtick or a square bracket after a backslash is plain text.
 - A count leaves out its own line's box. A percentage is rounded down, and is 0 if there are no boxes.
 - A task and its subtasks are offered together, and checking off one never checks off another.
 - `[ordered]` orders only the direct children. A waiting task is listed under Waiting even if it's

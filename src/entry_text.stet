@@ -21,8 +21,8 @@ pub fn read(text: Str, at: Size, line: Size, end: Size) -> Entry {
   var title = "", kept_from = if entry.mark is none { 0 } else { "[ ]".size }
   var position = kept_from
   while position < text.size {
-    if text[position] == '`' {
-      position = markup.end_of_code(text, position)
+    if markup.end_of_literal(text, position) is some(after) {
+      position = after
     } else if read_marker(edit entry, text, position, at, markers) is some(size) {
       title.add(text[kept_from..position])
       position += size

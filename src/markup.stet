@@ -2,8 +2,17 @@
 
 data Span { at: Size, end: Size }
 
+// If inline code or an escaped sign starts at `position`, returns where it ends.
+pub fn end_of_literal(text: Str, position: Size) -> Size? {
+  match text.bytes[position..] {
+    ['`', ..] => end_of_code(text, position)
+    ['\\', '\\' | '`' | '[' | ']', ..] => position + 2
+    else => none
+  }
+}
+
 // Inline code ends at the next run of as many backticks. If there's none, the run is just text.
-pub fn end_of_code(text: Str, start: Size) -> Size {
+fn end_of_code(text: Str, start: Size) -> Size {
   after_opening = text.bytes.skip(start, "`")
   var position = after_opening
   while text.bytes[position..].find('`') is some(distance) {
@@ -44,11 +53,12 @@ fn outermost_brackets(text: Str) -> List<Span> {
   var spans = List<Span>(), brackets = List<Size>(), parentheses = List<Size>()
   var position = 0
   while position < text.size {
+    if end_of_literal(text, position) is some(end) {
+      position = end
+      continue
+    }
+
     match text[position] {
-      '`' => {
-        position = end_of_code(text, position)
-        continue
-      }
       '[' => brackets.push(position)
       ']' => if brackets.pop() is some(at) {
         drop_after(edit spans, at)

@@ -31,3 +31,9 @@ test "a name that's all digits is never a title, however long it is" {
   expect find_task(notes, "92001902118300000000") fails Problem.no_match(_)
   expect find_task(notes, "parcel 92001902118300000000") == 0
 }
+
+test "a line number with the agenda's padding is still a line number" {
+  notes = parse.read("- [ ] Call Ann\n- [ ] Buy 1 lamp")
+  expect find_task(notes, each("  1", "1 ", "1\r", "\u{a0}1")) == 0
+  expect find_task(notes, " 1 lamp") == 1
+}

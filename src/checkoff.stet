@@ -40,7 +40,10 @@ pub fn find_task(notes: Outline, name: Str) -> Size {
     result < notes.entries.size and notes.entries[result].mark is not none
   }
 
-  claim if succeeds and is_number(name) { notes.entries[result].line == value_of_digits(name, 10) }
+  // A number is never looked for in the titles, whatever spaces are around it.
+  claim if succeeds and is_number(unicode.trim(name)) {
+    notes.entries[result].line == value_of_digits(unicode.trim(name), 10)
+  }
 
   // It never guesses between two tasks that the user could have meant.
   claim if succeeds and not is_number(name) { is_best_fit(notes, result, search_key(name)) }

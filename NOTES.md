@@ -41,8 +41,9 @@
 - `[ordered]` orders only the direct children. A waiting task is listed under Waiting even if it's
   overdue, and names an earlier task that can be done now.
 - Each section is sorted by date and then by line, with undated tasks last. Upcoming has no cutoff.
-- To `done`, a name that's all digits is a line number. A whole title wins over a part of one, even if
-  that task is finished. If several unfinished tasks match, they're listed and none is checked off.
+- To `done`, a name that's all digits, apart from spaces around it, is a line number. A whole title
+  wins over a part of one, even if that task is finished. If several unfinished tasks match, they're
+  listed and none is checked off.
 - A monthly or yearly date that falls in a shorter month takes its last day, and repeats from that day
   afterward, since the file holds only the one date. So January 31 goes to February 28, then March 28.
 - If `.+` wouldn't give a later date, because the task was done very early, the date moves on by one

@@ -46,15 +46,18 @@ pub fn find_task(notes: Outline, name: Str) -> Size {
   }
 
   // It never guesses between two tasks that the user could have meant.
-  claim if succeeds and not is_number(name) { is_best_fit(notes, result, search_key(name)) }
+  claim if succeeds and not is_number(unicode.trim(name)) {
+    is_best_fit(notes, result, search_key(name))
+  }
 
-  if name.parse_digits(10) is some(line) {
+  trimmed = unicode.trim(name)
+  if trimmed.parse_digits(10) is some(line) {
     return notes.entries.find_where(entry => entry.line == line and entry.mark is not none)
       else fail Problem.no_task_on(line)
   }
 
   // A number that's too large for any line still isn't a title.
-  if name.bytes.all(byte => byte.is_digit()) { fail Problem.no_match(name) }
+  if trimmed.bytes.all(byte => byte.is_digit()) { fail Problem.no_match(name) }
 
   key = search_key(name)
   var whole = List<Size>(), partial = List<Size>()

@@ -7,7 +7,7 @@ const digits = ascii_set("0123456789")
 const line_starts = ["\n", "\n- ", "\n  - [ ] ", "\n\t* [ ] ", "\n# ", "\n## [ ] ", "\n1. [x] "]
 const markers = ["[/]", "[%]", "[3/4]", " [10/10]", " [100%]", "[ordered]", "[ ]", "[X] "]
 const dates = ["<2027-01-06", " +1w>", "2027-01-06", "<2027-01-06>", "<2027-01-06 +1w>"]
-const signs = ["[", "]", "/", "%", "1", "(", "`", "```", "#", "é", "<", ">"]
+const signs = ["[", "]", "/", "%", "1", "(", ")", "\\", "`", "```", "#", "é", "<", ">"]
 const spaces = ["\r", " ", "\t", "\u{feff}"]
 
 table Opening | text: Str {

@@ -8,9 +8,32 @@
   true counts.
 - **Is a repeating task ever finished?** Checking it off moves its date and leaves its box open. So it
   isn't counted as done, and in an ordered list it holds up the later steps, until `done --final`
-  ticks its box.
+  ticks its box. Its checked subtasks stay checked for the next round.
 - **Which notation?** SPEC.md names none. It's Markdown, with the additions in README.md. A list is
   ordered only if its parent says `[ordered]`, and not just because its items are numbered.
+- **Should numbers that were never meant as a count be protected?** `Standup [01/06]`,
+  `Invoice [12/2026]` and `Sale [50%]` are counts, so `recount` or a check-off beneath them overwrites
+  the numbers, and only the new ones are printed. Backticks protect them. The alternative is to leave
+  alone those that have a leading zero, or no boxes beneath them.
+- **Should the rent stay at the end of the month?** `<2027-01-31 +1m>` goes to February 28 and stays
+  on the 28th. The alternative is a notation for a month's last day.
+- **Should an early `.+` skip a turn?** On January 6, `<2027-01-14 .+1w>` goes to January 21, not 13,
+  since a date only moves forward. So a second check-off on the same day adds another interval. The
+  alternative is to keep the date, or to refuse.
+- **Should a forgotten closing fence always be refused?** If its block is at the margin, it runs on to
+  the end of the next block, as in Markdown, and the tasks in between are hidden with no warning. An
+  indented one can hide a heading in that way, which looks like a comment in pasted code. The
+  alternative is to refuse an opening fence inside a block, though that's valid Markdown.
+- **Should more of Markdown be understood?** A task in an HTML comment or in indented code is offered
+  and counted, and one in a quote or after two bullets isn't. An underlined heading doesn't end the
+  section above it, so its tasks take that section's tags and order. Front matter is read as outline.
+  One space of indentation makes a subtask, which is offered along with its parent in an ordered list.
+- **Should a near miss get a warning?** These are all silently prose: a date such as `<2027/01/06>`,
+  a marker on an item's second line, a box or tag beside a no-break or full-width space, and a heading
+  after a second byte-order mark. `--tag a,b` finds nothing. A file whose lines end in CR alone is one
+  line, so its tasks are missed and a count on it is set to 0.
+- **Should a file with hard links be refused?** A save replaces the file, so its other names keep the
+  old text. Symbolic links are followed.
 
 ## Rules that must always hold
 1. A progress count that the program writes or shows equals the boxes beneath it.
@@ -23,7 +46,7 @@
 
 ## Other rules
 - The file has to be UTF-8. Its line endings, byte-order mark and permissions are kept.
-- Every command refuses a file, naming the line, if a code fence is never closed, a task has two
+- Every command refuses a file, naming the line, if it ends inside a code block, a task has two
   dates, or something on a task starts like `<2027-` and isn't a valid date.
 - A fence that's four or more columns to the right of the one that opened its block is just code. A
   task that's inside a block but to the left of its fence is refused, as a sign that it was left open.

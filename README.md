@@ -44,7 +44,8 @@ reading or writing fails, and 3 if a change was saved but its summary couldn't b
 ## Writing notes
 Headings (`#` to `######`, at the left margin) nest by level, and list items (`-`, `*`, `+`, `1.` or
 `1)`) by indentation. These markers count on the first line of either. Paragraphs, fenced code and
-`inline code` are left alone.
+`inline code` are left alone, and so are brackets in a link. Any other number that's written like a
+count, such as `[12/2026]`, is overwritten as one unless you put it in backticks.
 
 | Write | For |
 |-|-|
@@ -55,10 +56,12 @@ Headings (`#` to `######`, at the left margin) nest by level, and list items (`-
 | `<2027-01-06>` | a task's due date |
 | `<2027-01-06 +1w>` | a date that moves on by one interval, in `d`, `w`, `m` or `y` |
 | `<2027-01-06 ++1w>` | the same, but skipping the dates up to today |
-| `<2027-01-06 .+1w>` | a date that moves to one interval after today |
+| `<2027-01-06 .+1w>` | a date that moves to one interval after today, or on by one interval if that wouldn't be later |
 
 ## What's proved
-The proofs start from the outline that the parser finds in a file, and hold for every file.
+The proofs start from the outline that the parser finds in a file, and hold for every file. They
+don't say that it's the outline you meant: a task that the parser misses, or words that it takes for a
+count, would break none of them.
 - **Reading.** Each box, date and count that's found is really in the file, at that place and on its
   entry's line. Whatever is beneath an entry is also beneath those above that one.
 - **Checking off.** The new text is the old one, byte for byte, except for an `x` in the task's box
@@ -75,14 +78,14 @@ The proofs start from the outline that the parser finds in a file, and hold for 
   place. Unless it's waiting, it's in the section for its date.
 - **Repeats.** The next date is exactly the one that `+`, `++` or `.+` calls for, short months
   included. It's always later than the old one, and with `++` or `.+` it's after today.
-- **Names.** A number only ever picks the task on that line. Words, once their case and spacing are
-  evened out, only pick a task whose title has them, and never if another task fits better, or
-  another unfinished one fits as well.
+- **Names.** A number, with or without spaces around it, only ever picks the task on that line.
+  Words, once their case and spacing are evened out, only pick a task whose title has them, and
+  never if another task fits better, or another unfinished one fits as well.
 
 ## What's only tested
 - **Understanding the Markdown:** that every entry and marker is found and nothing in prose or code
-  is, which entry is beneath which, and how titles, tags, `[ordered]` and repeats are read. Also that
-  a changed file reads back as the same outline.
+  is, that brackets in a link aren't a marker, which entry is beneath which, and how titles, tags,
+  `[ordered]` and repeats are read. Also that a changed file reads back as the same outline.
 - **Finding a task:** that a name which fits is accepted, and evening out its case and spacing.
 - **What's printed:** the agenda's sorting and layout, the summaries, the refusals, and the lines
   that a warning names.
@@ -92,7 +95,8 @@ The proofs start from the outline that the parser finds in a file, and hold for 
   check-off is lost.
 
 On generated outlines, each command's file, messages and exit code are compared with a plain model's,
-apart from the agenda's padding. Jumbled markup is recounted, checked off and read back.
+apart from the agenda's padding. Jumbled markup is recounted, checked off and read back. Generated
+code blocks and lines of links are compared with the tasks and markers that they were written from.
 
 ## What's checked as it runs
 The proofs don't rule out a panic. If two changes overlapped or cut a character in two, the command

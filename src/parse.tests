@@ -94,6 +94,11 @@ test "a fence that's quoted inside a code block doesn't close it" {
   expect paths("```\nWrite:\n    ```\n    - [ ] Sample [3/4]\n    ```\n```\n- a") == ["a"]
 }
 
+test "a fence three columns further in closes its block, and one at four doesn't" {
+  expect open_titles("```\nls\n   ```\n- [ ] Pay tax\n") == ["Pay tax"]
+  expect read("```\nls\n    ```\n- [ ] Pay tax\n") fails Problem.unclosed_code(1)
+}
+
 // Where a task's code block goes: what comes before its opening fence, and before its other lines.
 table Place    | opening: Str | indent: Str {
   margin       | ""           | ""
@@ -122,8 +127,8 @@ table Code       | text: Str {
   tabbed_fence   | "\t\t````"
 }
 
-// A closing fence may be a little further in than the opening one.
-type Slack = Int where 0 <= it <= 1
+// A closing fence may be up to three columns further in than the opening one.
+type Slack = Int where 0 <= it <= 3
 
 data Block { place: Place, opener: Opener, lines: List<Code>, slack: Slack }
 

@@ -173,3 +173,8 @@ test "whatever else is on the line, only a marker orders a list" (contexts: List
   expect parse.read(line_of(contexts, "[ordered]", "[ordered]")).entries[0].is_ordered
     == contexts.any(context => context.is_marker)
 }
+
+test "a date in brackets is kept, and so are numbers on an item with no box beneath it" {
+  source = each("# Standup [01/06]\n- [ ] Send notes", "- [ ] Read chapter [3/12]")
+  expect recount(source).text == source
+}

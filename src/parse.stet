@@ -34,6 +34,11 @@ type Builder { entries: List<Entry> = [], unclosed: List<Unclosed> = [] }
 pub fn read(source: Str) -> Outline {
   claim if succeeds { places.points_into(result, source) }
 
+  // Only counts are ever recounted, so the numbers on an item with nothing to count are safe.
+  claim if succeeds and lines_of(source) returns lines {
+    every at in 0..result.entries.size { not counts_nothing(result.entries, lines, at) }
+  }
+
   var builder = Builder {}, follows_blank = false
   var fence: Fence? = none
   for index, line in lines_of(source) {
@@ -71,6 +76,15 @@ pub fn read(source: Str) -> Outline {
 
   builder.close(0)
   Outline.new(take builder.entries)
+}
+
+// The entry is a list item that has a count, but no box beneath it.
+spec fn counts_nothing(entries: [Entry], lines: [Line], at: Int) -> Bool {
+  entry = entries.get(at) else return false
+  line = lines.get(entry.line - 1) else return false
+  entry.counts.size > 0
+    and item_start(line.text) is not none
+    and every below in at + 1..entry.end { entries.get(below)?.mark is none }
 }
 
 spec fn is_line_of(line: Line, source: [u8]) -> Bool {

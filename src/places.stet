@@ -45,6 +45,14 @@ spec fn has_count(text: [u8], at: Int, count: Count) -> Bool {
   appears_at(text, count.text, at)
     and count.end == count.at + count.text.size
     and is_count(count.text, count.style)
+    and not has_leading_zero(count.text)
+}
+
+// Some number after the opening bracket starts with a 0 and goes on, as in the date [01/06].
+pub spec fn has_leading_zero(text: [u8]) -> Bool {
+  any at in 1..text.size - 1 {
+    text[at - 1] is not '0'..='9' and text[at] == '0' and text[at + 1] is '0'..='9'
+  }
 }
 
 // Brackets around the style's sign, and otherwise only digits. So no words are lost if it's

@@ -11,6 +11,7 @@ None.
 4. A repeating date only ever moves forward.
 5. Every unfinished task is on my agenda exactly once, with its own tags and those above it.
 6. My file is never left half written, and two check-offs at once don't lose either.
+7. Numbers that aren't a count are never rewritten.
 
 ## Other rules
 - The notation is Markdown, with the additions in README.md. A list is ordered only if its parent says
@@ -28,6 +29,8 @@ None.
 - Brackets aren't a marker if they're joined to the word before them, are part of a link, or are inside
   or touch other square brackets that aren't one. Nor is a `[/]` in the place of a box, and only a
   space, `x` or `X` makes a box.
+- The user's own numbers aren't a marker, so nor are brackets that touch them, as in `[01/06][/]`. On
+  an item with no box beneath it, `[/]` and `[%]` are words too.
 - A backtick or a square bracket after a backslash is plain text.
 - A count leaves out its own line's box. A percentage is rounded down, and is 0 if there are no boxes.
 - `done` sets the counts above its task. It leaves a wrong count elsewhere, and warns of it. `recount`

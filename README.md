@@ -44,8 +44,7 @@ reading or writing fails, and 3 if a change was saved but its summary couldn't b
 ## Writing notes
 Headings (`#` to `######`, at the left margin) nest by level, and list items (`-`, `*`, `+`, `1.` or
 `1)`) by indentation. These markers count on the first line of either. Paragraphs, fenced code and
-`inline code` are left alone, and so are brackets in a link. Any other number that's written like a
-count, such as `[12/2026]`, is overwritten as one unless you put it in backticks.
+`inline code` are left alone, and so are brackets in a link.
 
 | Write | For |
 |-|-|
@@ -57,6 +56,11 @@ count, such as `[12/2026]`, is overwritten as one unless you put it in backticks
 | `<2027-01-06 +1w>` | a date that moves on by one interval, in `d`, `w`, `m` or `y` |
 | `<2027-01-06 ++1w>` | the same, but skipping the dates up to today |
 | `<2027-01-06 .+1w>` | a date that moves to one interval after today, or on by one interval if that wouldn't be later |
+
+**Your own numbers.** Brackets like a count are just words of the title if a number in them has a
+leading zero, as in `[01/06]`, or if they're on a list item with no box beneath it, as in
+`- [ ] Read chapter [3/12]`. The limit: `# Standup [11/16]` is a count, which is `[0/0]` if the heading
+has no boxes, and an item's numbers become one when you give it a subtask. Backticks protect them.
 
 ## What's proved
 The proofs start from the outline that the parser finds in a file, and hold for every file. They

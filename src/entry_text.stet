@@ -11,12 +11,17 @@ import ./repeat { Repeat }
 const digits = ascii_set("0123456789")
 const ordered = "[ordered]"
 
-// `text` is what follows the bullet or the #s, and starts at the offset `at` in the file.
-pub fn read(text: Str, at: Size, line: Size, end: Size) -> Entry {
+// `text` is what follows the bullet or the #s, and starts at the offset `at` in the file. Unless
+// the entry `may_count`, numbers in brackets are words of its title.
+pub fn read(text: Str, at: Size, line: Size, end: Size, may_count: Bool = true) -> Entry {
   claim if succeeds { result.line == line and result.end == end }
   claim if succeeds { places.is_written_in(result, text, at) }
+  claim if succeeds and not may_count { result.counts.is_empty() }
 
-  markers = markup.marker_starts(text, has_marker_shape)
+  markers = markup.marker_starts(text, pair => {
+    pair == ordered or (may_count and count_shape(pair) is not none)
+  })
+
   var entry = Entry { line, title: "", end, mark: read_mark(text, at) }
   var title = "", kept_from = if entry.mark is none { 0 } else { "[ ]".size }
   var position = kept_from
@@ -86,13 +91,15 @@ fn read_marker(
 // Returns the style and size of the count that `text` starts with. Its numbers may be missing.
 fn count_shape(text: [u8]) -> (Style, Size)? {
   claim if result is some((style, size)) {
-    size <= text.size and places.is_count(text[..size], style)
+    size <= text.size
+      and places.is_count(text[..size], style)
+      and not places.has_leading_zero(text[..size])
   }
 
   if text.first() != '[' { return none }
-  sign_at = text.skip(1, digits)
+  sign_at = try end_of_number(text, 1)
   (style, close) = match try text.get(sign_at) {
-    '/' => (Style.fraction, text.skip(sign_at + 1, digits))
+    '/' => (Style.fraction, try end_of_number(text, sign_at + 1))
     '%' => (Style.percent, sign_at + 1)
     else => return none
   }
@@ -100,7 +107,11 @@ fn count_shape(text: [u8]) -> (Style, Size)? {
   if text.get(close) == ']' { (style, close + 1) } else { none }
 }
 
-fn has_marker_shape(pair: [u8]) -> Bool { pair == ordered or count_shape(pair) is not none }
+// Skips any digits at `at`. Returns none if they have a leading zero, as a date's may.
+fn end_of_number(text: [u8], at: Size) -> Size? {
+  end = text.skip(at, digits)
+  if end - at > 1 and text[at] == '0' { none } else { end }
+}
 
 // Whatever starts like <2027- has to be a date, so that a typo can't make a deadline vanish.
 fn looks_like_date(text: [u8]) -> Bool {

@@ -56,7 +56,7 @@ test "every command refuses a faulty file, and leaves it alone" with scenarios {
     ("- [x] b <2027-02-30>", "expected a real date, such as <2027-01-31> or <2027-01-31 +1w>"),
     ("- [ ] b <2027-01-06> <2027-01-07>", "a task can have only one date"),
   )
-  notes = "- [ ] a [9/9]\n{fault}\n"
+  notes = "# [ ] a [9/9]\n{fault}\n"
   with_notes(notes, () => {
     expect run_command(each("show plan.md", "done plan.md 1", "recount plan.md"))
       == CommandResult { exit_code: 1, stderr: "agenda: line 2: {message}\n" }
@@ -65,7 +65,7 @@ test "every command refuses a faulty file, and leaves it alone" with scenarios {
 }
 
 test "a file that isn't UTF-8 is never rewritten" with scenarios {
-  var latin1 = copy "- [ ] a [9/9] caf".bytes
+  var latin1 = copy "# [ ] a [9/9] caf".bytes
   latin1.push(0xe9)
   with_notes(latin1, () => {
     expect run_command(each("done plan.md 1", "recount plan.md"))
@@ -153,16 +153,17 @@ test "a later step waits, even if it's overdue or the earlier one is filtered ou
   })
 }
 
-const miscounted_notes = "# Home [9/9] [%]\r\n- [X] Sweep [/]\r\n- [ ] Paint [0/1]\r\n\t- [ ] Buy"
+const miscounted_notes =
+  "# Home [9/9] [%]\r\n- [X] Sweep [/]\r\n- [ ] Paint [0/1]\r\n\t- [ ] Buy" + "\r\n# Inbox [/]"
 
 test "recount sets each count from the boxes beneath it, and keeps the rest" with scenarios {
   with_notes(miscounted_notes, () => {
     expect run_command("recount plan.md") == CommandResult {
-      stdout: "Recounted line 1: Home [1/3] [33%]\nRecounted line 2: Sweep [0/0]\n",
+      stdout: "Recounted line 1: Home [1/3] [33%]\nRecounted line 5: Inbox [0/0]\n",
     }
 
     expect read_file("plan.md")
-      == "# Home [1/3] [33%]\r\n- [X] Sweep [0/0]\r\n- [ ] Paint [0/1]\r\n\t- [ ] Buy"
+      == "# Home [1/3] [33%]\r\n- [X] Sweep [/]\r\n- [ ] Paint [0/1]\r\n\t- [ ] Buy\r\n# Inbox [0/0]"
     expect run_command("recount plan.md") == CommandResult { stdout: "Every count is right.\n" }
   })
 }

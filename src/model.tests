@@ -65,11 +65,12 @@ table Filler | text: Str {
   code       | "```\n# Code [0/9]\n- [ ] not a task\n```"
 }
 
-// The count that a row starts with, which is usually wrong.
+// The brackets that a row starts with. If they're a count, it's usually wrong.
 table Counter | text: Str {
   no_count    | ""
   fraction    | "[0/1] "
   percent     | "[%] "
+  date        | "[01/06] "
 }
 
 data Row {
@@ -102,7 +103,16 @@ fn line_of(rows: [Row], at: Int) -> Int {
   1 + rows[..at].sum(row => 2 + row.filler.text.count("\n"))
 }
 
+// The row's brackets are words of its title, and not a count.
+fn has_own_numbers(rows: [Row], at: Int) -> Bool {
+  has_boxes =
+    indexes(rows).any(other => rows[other].tick != :no_box and is_beneath(rows, other, at))
+  rows[at].counter == :date or (rows[at].level.rank >= Level.item.rank and not has_boxes)
+}
+
 fn true_count(rows: [Row], at: Int) -> Text {
+  if has_own_numbers(rows, at) { return rows[at].counter.text }
+
   var done = 0, total = 0
   for other, row in rows {
     if row.tick == :no_box or not is_beneath(rows, other, at) { continue }
@@ -111,7 +121,7 @@ fn true_count(rows: [Row], at: Int) -> Text {
   }
 
   match rows[at].counter {
-    :no_count => ""
+    :no_count | :date => ""
     :fraction => "[{done}/{total}] "
     :percent => "[{if total == 0 { 0 } else { done * 100 / total }}%] "
   }
@@ -293,11 +303,15 @@ fn Setup.done_by_row(self, at: Int) -> Outcome {
   }
 }
 
+fn searched_title(rows: [Row], at: Int) -> Text {
+  (if has_own_numbers(rows, at) { title(rows, at) } else { words(rows, at) }).lower_ascii()
+}
+
 // `name` is in lower case, with single spaces.
 fn Setup.done_by_name(self, typed: Str, name: Str) -> Outcome {
   tasks = indexes(@rows).filter(at => @rows[at].tick != :no_box)
-  whole = tasks.filter(at => words(@rows, at).lower_ascii() == name)
-  partial = tasks.filter(at => words(@rows, at).lower_ascii().contains(name))
+  whole = tasks.filter(at => searched_title(@rows, at) == name)
+  partial = tasks.filter(at => searched_title(@rows, at).contains(name))
   matches = if whole.is_empty() { partial } else { whole }
   if matches.is_empty() { return @refusal("no task matches \"{typed}\"") }
   open = matches.filter(at => @rows[at].tick == :open)

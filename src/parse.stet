@@ -39,9 +39,10 @@ pub fn read(source: Str) -> Outline {
     every at in 0..result.entries.size { not counts_nothing(result.entries, lines, at) }
   }
 
+  lines = lines_of(source)
   var builder = Builder {}, follows_blank = false
   var fence: Fence? = none
-  for index, line in lines_of(source) {
+  for index, line in lines {
     invariant every entry in builder.entries {
       entry.line <= index
         and places.is_written_in(entry, source, 0)
@@ -75,6 +76,7 @@ pub fn read(source: Str) -> Outline {
   if fence is some(open) { fail Problem.unclosed_code(open.line) }
 
   builder.close(0)
+  builder.keep_own_numbers(lines)
   Outline.new(take builder.entries)
 }
 
@@ -145,6 +147,20 @@ fn Builder.close(edit self, level: Int) {
   while @unclosed.last() is some(last) and last.level >= level {
     @entries[last.index].end = @entries.size
     _ = @unclosed.pop()
+  }
+}
+
+// A list item with no box beneath it has no counts. That isn't known when its line is first read,
+// so one that seemed to have some is read again.
+fn Builder.keep_own_numbers(edit self, lines: [Line]) {
+  for at in 0..@entries.size {
+    entry = @entries[at]
+    if entry.counts.is_empty() { continue }
+    if @entries[at + 1..entry.end].any(below => below.mark is not none) { continue }
+    line = lines[entry.line - 1]
+    start = item_start(line.text) else continue
+    words = line.text[start..]
+    @entries[at] = entry_text.read(words, line.at + start, line.number, entry.end, may_count: false)
   }
 }
 

@@ -159,13 +159,13 @@ fn line_of(contexts: [Context], marker: Str, otherwise: Str) -> Text {
     "{context.before}{if context.is_marker { marker } else { otherwise }}{context.after}"
   })
 
-  "- [ ] {phrases.join(" ")}"
+  "- [ ] {phrases.join(" ")}\n  - [ ] a"
 }
 
 test "whatever else is on the line, a recount changes the counts and none of the user's words" (
   contexts: List<Context>,
 ) {
-  (stale, counted) = each(("[2/5]", "[0/0]"), ("[40%]", "[0%]"))
+  (stale, counted) = each(("[2/5]", "[0/1]"), ("[40%]", "[0%]"))
   expect recount(line_of(contexts, stale, stale)).text == line_of(contexts, counted, stale)
 }
 

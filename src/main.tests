@@ -289,3 +289,39 @@ test "if the summary can't be printed, the exit code says that the change was sa
     expect read_file("plan.md") == "# Shed [1/2] [ordered]\n1. [x] Base\n2. [ ] Walls\n"
   })
 }
+
+test "recount keeps my own numbers, and says what each count was" with scenarios {
+  items = "- [ ] Send notes\n- Invoice [12/2026]\n- Sale [50%]\n- [ ] Read chapter [3/12]\n"
+  with_notes("# Standup [01/06] [/]\n{items}# Inbox [2/2]\n", () => {
+    expect run_command("recount plan.md") == CommandResult {
+      stdout: "Recounted line 1: Standup [01/06] [0/2] (was [/])\n"
+        + "Recounted line 6: Inbox [0/0] (was [2/2])\n",
+    }
+
+    expect read_file("plan.md") == "# Standup [01/06] [0/2]\n{items}# Inbox [0/0]\n"
+    expect run_command("show plan.md") == CommandResult {
+      stdout: "Anytime\n  2  Send notes  (Standup [01/06] [0/2])\n"
+        + "  5  Read chapter [3/12]  (Standup [01/06] [0/2])\n",
+    }
+  })
+}
+
+test "done says what a date was, if it was taken for a count" with scenarios {
+  with_notes("# Standup [11/16] [0%]\n- [ ] Send notes [2/3]\n", () => {
+    expect run_command("done plan.md notes") == CommandResult {
+      stdout: "Checked off line 2: Send notes [2/3]\n"
+        + "Recounted line 1: Standup [1/1] [100%] (was [11/16] [0%])\n",
+    }
+
+    expect read_file("plan.md") == "# Standup [1/1] [100%]\n- [x] Send notes [2/3]\n"
+  })
+}
+
+test "a summary that can't be printed goes to standard error, with the old counts" with scenarios {
+  with_notes("# Standup [11/16] [0%]", () => {
+    process = start_command("recount plan.md")
+    process.close_output()
+    expect process.wait_for_exit(1m) == 3
+    expect process.stderr().ends_with("\nRecounted line 1: Standup [0/0] [0%] (was [11/16] [0%])\n")
+  })
+}

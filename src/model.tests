@@ -245,7 +245,7 @@ fn warning(rows: [Row], counts: [Text]) -> Text {
 
 fn recounted_lines(rows: [Row], was: [Text], now: [Text]) -> Text {
   changed = indexes(rows).filter(at => was[at] != now[at])
-  changed.map(at => "Recounted {mention(rows, now, at)}\n").join("")
+  changed.map(at => "Recounted {mention(rows, now, at)} (was {was[at].trim()})\n").join("")
 }
 
 // A file, and the options of a `done` that's run on it.

@@ -50,6 +50,21 @@ fn expect_same_but_for_counts(text: Str, expected: Str, recounted: [Size]) {
   }
 }
 
+// Whatever numbers have gone from a line's brackets, the summary gives them for that line.
+fn expect_lost_counts_shown(source: Str, revised: Revision) {
+  new_lines = revised.text.split('\n').list()
+  for index, line in source.split('\n').list() {
+    now = new_lines[index].split('[').map(piece => copy piece.cut(']').0)
+    for at, was in line.split('[').map(piece => copy piece.cut(']').0) {
+      if was == now[at] or was.trim_chars(digits) is not "/" | "%" { continue }
+      expect revised.summary.lines().any(said => {
+        (_, some(old_counts)) = said.cut_text(" (was ") else return false
+        said.starts_with("Recounted line {index + 1}:") and old_counts.contains("[{was}]")
+      })
+    }
+  }
+}
+
 // A count that grows or shrinks moves all that follows it.
 fn without_offsets(notes: Outline) -> List<Entry> {
   var entries = copy notes.entries
@@ -72,6 +87,7 @@ test "any jumble of markup is refused, or recounts to a file whose counts read b
   expect reread.miscounted().is_empty()
   expect without_offsets(reread) == without_offsets(revised.notes)
   expect_same_but_for_counts(revised.text, source, reread.entries.map(entry => entry.line))
+  expect_lost_counts_shown(source, revised)
 }
 
 // Each check-off reads the whole jumble again.
@@ -102,6 +118,7 @@ test "in any jumble of markup, a check-off changes only its box or date and the 
 
     above = notes.ancestors()[task].map(at => notes.entries[at].line)
     expect_same_but_for_counts(lines.join("\n"), source, above)
+    expect_lost_counts_shown(source, revised)
     expect without_offsets(parse.read(revised.text)) == without_offsets(revised.notes)
   }
 }

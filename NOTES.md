@@ -12,6 +12,7 @@ None.
 5. Every unfinished task is on my agenda exactly once, with its own tags and those above it.
 6. My file is never left half written, and two check-offs at once don't lose either.
 7. Numbers that aren't a count are never rewritten.
+8. Whenever a count is rewritten, I'm shown what it was.
 
 ## Other rules
 - The notation is Markdown, with the additions in README.md. A list is ordered only if its parent says

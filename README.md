@@ -24,8 +24,8 @@ Build it with `stet build -o agenda`, and try it on a copy of [example.md](examp
             waits for line 7: Pour the base
     $ ./agenda done plan.md base
     Checked off line 7: Pour the base
-    Recounted line 1: Home [2/6]
-    Recounted line 5: Shed [2/3]
+    Recounted line 1: Home [2/6] (was [1/6])
+    Recounted line 5: Shed [2/3] (was [1/3])
     Now ready: line 8: Raise the walls
     $ ./agenda done plan.md 11 --today 2027-01-06
     Checked off line 11: Water the plants
@@ -36,6 +36,10 @@ Build it with `stet build -o agenda`, and try it on a copy of [example.md](examp
 - `done FILE TASK` checks off a task, named by its line number or a part of its title. A repeating
   task gets its next date and stays open, unless you add `--final`.
 - `recount FILE` sets every progress count, after you've edited the file by hand.
+
+Each `Recounted` line ends with all of that line's old counts, so that you can put back numbers that
+weren't meant as one. If standard output fails, the summary goes to standard error. The limit: it's
+printed after the save, so a kill or a disk error just then can lose it.
 
 Today is the local date, or `--today DATE`. The exit code is 1 for a mistake in the notes or a task
 that can't be checked off, and the file is then unchanged. It's 2 for a wrong command line, or if

@@ -37,7 +37,12 @@ DoneOptions is cli.Cli { today as "--today DATE" }
 ShowOptions is cli.Cli { tags as "-t --tag TAG", today as "--today DATE" }
 
 // The change was saved, so running the command again could do it twice.
-type SummaryLost { cause: io.Error }
+type SummaryLost { cause: io.Error, summary: Text }
+
+// The summary is the only record of the numbers that were overwritten.
+fn SummaryLost.message(self) -> Text {
+  "the change was saved, but couldn't be reported: {@cause}\n{@summary.trim_end()}"
+}
 
 fn today_or_local(given: Date?) -> Date {
   given else zone.local(system.time_zone()).to_local(Clock.now()).date
@@ -68,7 +73,7 @@ fn change_notes(path: Path, revise: pure fn(Str) -> Revision fails Problem) {
     revised.text.into_bytes()
   })
 
-  io.write_stdout(summary) catch e { fail SummaryLost { cause: e } }
+  io.write_stdout(summary) catch e { fail SummaryLost { cause: e, summary } }
   warn_of_miscounts(notes)
 }
 
@@ -96,7 +101,7 @@ fn main() -> u8 {
       Problem(problem) => stop(1, problem.message())
       io.Error(error) => stop(2, "{error}")
       zone.UnknownZone(error) => stop(2, "{error}")
-      SummaryLost(lost) => stop(3, "the change was saved, but couldn't be reported: {lost.cause}")
+      SummaryLost(lost) => stop(3, lost.message())
     }
   }
 

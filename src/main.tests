@@ -159,7 +159,8 @@ const miscounted_notes =
 test "recount sets each count from the boxes beneath it, and keeps the rest" with scenarios {
   with_notes(miscounted_notes, () => {
     expect run_command("recount plan.md") == CommandResult {
-      stdout: "Recounted line 1: Home [1/3] [33%]\nRecounted line 5: Inbox [0/0]\n",
+      stdout: "Recounted line 1: Home [1/3] [33%] (was [9/9] [%])\n"
+        + "Recounted line 5: Inbox [0/0] (was [/])\n",
     }
 
     expect read_file("plan.md")
@@ -194,7 +195,8 @@ const shed_notes = "# Shed [0/2] [ordered]\n1. [ ] Base\n2. [ ] Walls\n"
 test "done checks the box, updates the counts above it and says what's next" with scenarios {
   with_notes(shed_notes, () => {
     expect run_command("done plan.md base") == CommandResult {
-      stdout: "Checked off line 2: Base\nRecounted line 1: Shed [1/2]\nNow ready: line 3: Walls\n",
+      stdout: "Checked off line 2: Base\nRecounted line 1: Shed [1/2] (was [0/2])\n"
+        + "Now ready: line 3: Walls\n",
     }
 
     expect read_file("plan.md") == "# Shed [1/2] [ordered]\n1. [x] Base\n2. [ ] Walls\n"

@@ -82,13 +82,15 @@ pub fn format_check_off(before: Outline, after: Outline, task: Size) -> Text {
   output
 }
 
-// Lists the entries whose counts have changed, as they are now.
+// Lists the entries whose counts have changed, as they are now, and what their counts were.
 pub fn format_new_counts(before: Outline, after: Outline) -> Text {
   require before.entries.size == after.entries.size
 
   var output = ""
   for at, entry in after.entries {
-    if entry.counts != before.entries[at].counts { output.add("Recounted {entry.mention()}\n") }
+    if entry.counts == before.entries[at].counts { continue }
+    was = before.entries[at].counts.map(count => count.text[..]).join(" ")
+    output.add("Recounted {entry.mention()} (was {was})\n")
   }
 
   output

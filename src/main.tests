@@ -50,6 +50,18 @@ test "a code block that's left open is refused, even if a later fence would end 
   })
 }
 
+test "a block at the margin that's left open is refused when the next one opens" with scenarios {
+  notes = "# Admin\n```sh\nls\n- [ ] Pay tax <2027-01-05>\n\n```sh\npwd\n```\n- [ ] File receipts\n"
+  with_notes(notes, () => {
+    expect run_command(each("show plan.md", "done plan.md 9", "recount plan.md")) == CommandResult {
+      exit_code: 1,
+      stderr: "agenda: line 2: this code block isn't closed before another opens on line 6\n",
+    }
+
+    expect read_file("plan.md") == notes
+  })
+}
+
 test "every command refuses a faulty file, and leaves it alone" with scenarios {
   (fault, message) = each(
     ("~~~", "this code block is never closed"),

@@ -94,6 +94,11 @@ test "a fence that's quoted inside a code block doesn't close it" {
   expect paths("```\nWrite:\n    ```\n    - [ ] Sample [3/4]\n    ```\n```\n- a") == ["a"]
 }
 
+test "a longer fence, or one of the other sign, can quote a labeled block" {
+  fence = each("````", "~~~")
+  expect paths("{fence}md\n```sh\n- a\n```\n{fence}\n- b") == ["b"]
+}
+
 test "a fence three columns further in closes its block, and one at four doesn't" {
   expect open_titles("```\nls\n   ```\n- [ ] Pay tax\n") == ["Pay tax"]
   expect read("```\nls\n    ```\n- [ ] Pay tax\n") fails Problem.unclosed_code(1)
@@ -112,6 +117,7 @@ table Opener | fence: Str | words: Str {
   labeled    | "```"      | "sh"
   tildes     | "~~~"      | ""
   long       | "````"     | " md"
+  quoting    | "~~~~"     | " `a`"
 }
 
 // Lines that Markdown takes as code, in any of those blocks.
@@ -121,7 +127,9 @@ table Code       | text: Str {
   sample         | "- [ ] Code"
   deep_sample    | "    - [ ] Code"
   short_fence    | "``"
-  labeled_fence  | "```sh"
+  inline_code    | "````a````"
+  on_bullet      | "- ````sh"
+  deep_labeled   | "    ````sh"
   deep_backticks | "    ```"
   deep_tildes    | "    ~~~~~~~~"
   tabbed_fence   | "\t\t````"
@@ -151,7 +159,7 @@ test "among any code blocks, the tasks are just those that were written outside 
   expect read(source).entries.all(entry => entry.counts.is_empty())
 }
 
-// At the margin, Markdown itself runs such a block on to the next fence.
+// No task can be to the left of a block at the margin.
 type IndentedBlock = Block where it.place != :margin
 
 test "an indented block that's left open is refused, whatever tasks and blocks follow it" (
@@ -172,4 +180,21 @@ test "the user's own numbers keep their place in the title, and the other marker
 test "brackets that touch the user's own numbers are words too" {
   expect paths("# a [01/06][1/2]\n- [ ] b [ordered][3/12]")
     == ["a [01/06][1/2]", "a [01/06][1/2]/b [ordered][3/12]"]
+}
+
+type LabeledBlock = Block where it.opener.words != "" and it.place != :on_bullet
+
+test "a block that's left open never ends with a later, labeled block's closing fence" (
+  before: List<Block>,
+  next: LabeledBlock,
+  lines: List<Code>,
+  slack: Slack,
+) {
+  // Its fence is as long as the next one's or shorter, and is up to three columns to the left.
+  (indent, fence) = (next.place.indent, next.opener.fence)
+  start = "{tasks_with(before)}{indent}{fence[..each(3..=fence.size)]}{each("", "sh")}\n"
+  code = lines.map(line => "{indent}{line.text}\n").join("")
+  hidden = "{start}{code}{indent}- [ ] Task\n"
+  source = "{hidden}{indent}{" ".repeat(slack)}{next.text(is_closed: true).trim_start()}"
+  expect read(source) fails Problem.hidden_fence(start.count("\n"), hidden.count("\n") + 1)
 }

@@ -56,6 +56,7 @@ None.
   matter is read as outline. One space of indentation makes a subtask.
 - These are prose, with no warning: a marker on an item's second line, a box or tag beside a no-break
   or full-width space, and a heading after a second byte-order mark. `--tag a,b` finds nothing.
+- An indented code block that's left open can hide a heading, which looks like a comment in its code.
 - A file whose lines end in CR alone is one line, so its later tasks are missed.
 - A save replaces the file, so its hard links keep the old text. Symbolic links are followed.
 - If the disk fails at the very end of a save, the exit code is 2 though the file may have changed.

@@ -66,6 +66,11 @@ leading zero, as in `[01/06]`, or if they're on a list item with no box beneath 
 `- [ ] Read chapter [3/12]`. The limit: `# Standup [11/16]` is a count, which is `[0/0]` if the heading
 has no boxes, and an item's numbers become one when you give it a subtask. Backticks protect them.
 
+**A forgotten closing fence.** Every command refuses the file, naming both lines, if a code block
+holds an opening fence that would close it but for its words, such as `~~~sh` after `~~~`. To quote
+one, make the outer fence longer. The limit: if the next block's fence has no words, it closes the
+first block. The tasks between them are then hidden, unless that leaves a block open at the end.
+
 ## What's proved
 The proofs start from the outline that the parser finds in a file, and hold for every file. They
 don't say that it's the outline you meant: a task that the parser misses, or words that it takes for a

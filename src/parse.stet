@@ -55,6 +55,7 @@ pub fn read(source: Str) -> Outline {
 
     if fence is some(open) {
       if open.hides_task(line.text) { fail Problem.hidden_task(open.line, line.number) }
+      if open.hides_fence(line) { fail Problem.hidden_fence(open.line, line.number) }
       if open.is_closed_by(line.text) { fence = none }
       continue
     }
@@ -127,6 +128,15 @@ fn opening_fence(line: Line) -> Fence? {
 fn Fence.is_closed_by(self, text: Str) -> Bool {
   signs = text.trim().bytes
   signs.size >= @size and signs.all(byte => byte == @sign) and indent(text) < @column + code_indent
+}
+
+// The line opens a block, and would close this one but for its words. So this one was probably left
+// open, and the next closing fence isn't its own.
+fn Fence.hides_fence(self, line: Line) -> Bool {
+  inner = opening_fence(line) else return false
+  item_start(line.text) is none
+    and @is_closed_by(line.text[..line.text.bytes.skip(0, blanks) + inner.size])
+    and not @is_closed_by(line.text)
 }
 
 // A task to the left of the fence may be unindented code, or may follow a block that was left open.

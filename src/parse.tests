@@ -49,7 +49,7 @@ test "a byte-order mark and CR LF are allowed, and count in offsets" {
 
 test "nothing in a code block is an entry" {
   expect paths("- a\n  ```sh\n# b\n- c\n  - [ ] c\n~~~\n  ```\n  - d") == ["a", "a/d"]
-  expect paths("~~~~\n~~~\n# a\n~~~~ b\n~~~~~\n# c") == ["c"]
+  expect paths("~~~~\n~~~\n# a\n~~~ b\n~~~~~\n# c") == ["c"]
   expect open_titles("- ```\n  - [ ] a\n  ```\n- [ ] b") == ["b"]
   expect paths("```inline```\n# a") == ["a"]
 }

@@ -65,6 +65,7 @@ test "a block at the margin that's left open is refused when the next one opens"
 test "every command refuses a faulty file, and leaves it alone" with scenarios {
   (fault, message) = each(
     ("~~~", "this code block is never closed"),
+    ("  <!-- b", "this comment is never closed"),
     ("- [x] b <2027-02-30>", "expected a real date, such as <2027-01-31> or <2027-01-31 +1w>"),
     ("- [ ] b <2027-01-06> <2027-01-07>", "a task can have only one date"),
   )
@@ -337,5 +338,18 @@ test "a summary that can't be printed goes to standard error, with the old count
     process.close_output()
     expect process.wait_for_exit(1m) == 3
     expect process.stderr().ends_with("\nRecounted line 1: Standup [0/0] [0%] (was [11/16] [0%])\n")
+  })
+}
+
+test "a task in a comment isn't counted or rewritten, and holds nothing up" with scenarios {
+  comment = "<!-- dropped\n- [ ] Get a visa [7/9]\n  - [ ] Photos <2027-02-30>\n-->\n"
+  rest = "Book flights\n<!-- ask about bags -->\n- [ ] Pack\n"
+  with_notes("# Trip [ordered] [0/2]\n{comment}- [ ] {rest}", () => {
+    expect run_command("done plan.md 6") == CommandResult {
+      stdout: "Checked off line 6: Book flights\nRecounted line 1: Trip [1/2] (was [0/2])\n"
+        + "Now ready: line 8: Pack\n",
+    }
+
+    expect read_file("plan.md") == "# Trip [ordered] [1/2]\n{comment}- [x] {rest}"
   })
 }

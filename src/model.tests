@@ -63,6 +63,7 @@ table Filler | text: Str {
   blank      | ""
   prose      | "Some [9/9] thoughts, é #home <2027-99-99>  "
   code       | "```\n# Code [0/9]\n- [ ] not a task\n```"
+  comment    | " <!--\n# Dropped [0/9]\n```\n- [ ] Paint <2027-01-05 +1d> -->"
 }
 
 // The brackets that a row starts with. If they're a count, it's usually wrong.

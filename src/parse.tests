@@ -198,3 +198,41 @@ test "a block that's left open never ends with a later, labeled block's closing 
   source = "{hidden}{indent}{" ".repeat(slack)}{next.text(is_closed: true).trim_start()}"
   expect read(source) fails Problem.hidden_fence(start.count("\n"), hidden.count("\n") + 1)
 }
+
+// Lines that mean something, or change what the next line means.
+table Markup  | text: Str {
+  blank       | ""
+  heading     | "# Heading [9/9] #tag"
+  task        | "- [ ] Task [9/9]"
+  subtask     | "  - [x] Subtask <2027-01-06>"
+  prose       | "Prose <!--"
+  late_opener | "- [ ] <!-- Task"
+  code        | "```\n<!--\n```"
+}
+
+// A comment may also hold what would be refused outside one.
+table Fault | text: Str {
+  fence     | "~~~"
+  bad_date  | "- [ ] Task <2027-02-30>"
+  opener    | "<!-- -- > ->"
+}
+
+data Comment { place: Place, lines: List<Markup>, fault: Fault?, is_one_line: Bool }
+
+fn Comment.text(self) -> Text {
+  inside = "\n{@fault?.text else ""}\n" + @lines.map(line => "{line.text}\n").join("")
+  "{@place.indent}<!--{if @is_one_line { "" } else { inside }}- [ ] Last --> - [ ] After <!--\n"
+}
+
+fn without_places(entry: Entry) -> (Text, Size, Bool, List<Text>) {
+  (entry.title_with_counts(), entry.end, entry.is_open(), entry.tags)
+}
+
+test "comments anywhere, with anything in them, leave the outline as it is without them" (
+  lines: List<(Comment?, Markup)>,
+) {
+  plain = lines.map(((_, line)) => "{line.text}\n").join("")
+  commented = lines.map(((comment, line)) => "{comment?.text() else ""}{line.text}\n").join("")
+  expect read(commented).entries.map(without_places) == read(plain).entries.map(without_places)
+  expect open_titles(plain).size == lines.count(((_, line)) => line is :task | :late_opener)
+}

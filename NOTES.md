@@ -11,7 +11,7 @@ None.
 4. A repeating date only ever moves forward.
 5. Every unfinished task is on my agenda exactly once, with its own tags and those above it.
 6. My file is never left half written, and two check-offs at once don't lose either.
-7. Numbers that aren't a count are never rewritten.
+7. Numbers that aren't a count, and whatever is in a comment, are never rewritten.
 8. Whenever a count is rewritten, I'm shown what it was.
 
 ## Other rules
@@ -24,7 +24,8 @@ None.
   task that's inside a block but to the left of its fence is refused, as a sign that it was left open.
 - A date on a line with no box is prose, and dates don't pass down.
 - A tab indents to the next fourth column. A paragraph after a blank line ends the items that it isn't
-  indented under. Underlined headings, quotes and HTML comments have no special meaning.
+  indented under. Underlined headings and quotes have no special meaning.
+- A comment ends no list, however it's indented. What follows `-->` on its line isn't read either.
 - A tag starts a word, begins with a letter, and goes on with letters, digits, `-`, `_` or `/`. Tags and
   task names ignore case. With several `--tag`s, a task needs them all.
 - Brackets aren't a marker if they're joined to the word before them, are part of a link, or are inside

@@ -71,6 +71,11 @@ holds an opening fence that would close it but for its words, such as `~~~sh` af
 one, make the outer fence longer. The limit: if the next block's fence has no words, it closes the
 first block. The tasks between them are then hidden, unless that leaves a block open at the end.
 
+**Comments.** Nothing is read or rewritten from a line that starts with `<!--`, after any indentation,
+through the first line that has `-->`. A comment that's never closed is refused. The limit: `<!--`
+means nothing in a code block or later in a line, so the count in `# Trip <!-- [1/2] -->` is still set.
+And if you forget a `-->`, the comment runs to the next one.
+
 ## What's proved
 The proofs start from the outline that the parser finds in a file, and hold for every file. They
 don't say that it's the outline you meant: a task that the parser misses, or words that it takes for a

@@ -41,7 +41,7 @@ pub fn read(source: Str) -> Outline {
 
   lines = lines_of(source)
   var builder = Builder {}, follows_blank = false
-  var fence: Fence? = none
+  var fence: Fence? = none, comment_line: Size? = none
   for index, line in lines {
     invariant every entry in builder.entries {
       entry.line <= index
@@ -60,6 +60,11 @@ pub fn read(source: Str) -> Outline {
       continue
     }
 
+    if comment_line is not none or line.text.trim_start().starts_with("<!--") {
+      comment_line = if line.text.contains("-->") { none } else { comment_line else line.number }
+      continue
+    }
+
     fence = opening_fence(line)
     if heading_start(line.text) is some(start) {
       builder.add(line.text.bytes.skip(0, "#"), line, start)
@@ -73,8 +78,9 @@ pub fn read(source: Str) -> Outline {
     follows_blank = line.text.is_blank()
   }
 
-  // Carrying on would silently hide every task below the fence.
+  // Carrying on would silently hide every task below the one that was left open.
   if fence is some(open) { fail Problem.unclosed_code(open.line) }
+  if comment_line is some(line) { fail Problem.unclosed_comment(line) }
 
   builder.close(0)
   builder.keep_own_numbers(lines)

@@ -83,8 +83,13 @@ test "only a space, x or X makes a box" {
   expect (read("- [{sign}] a").entries[0].mark is not none) == (sign is ' ' | 'x' | 'X')
 }
 
-test "underlines, quotes and HTML comments have no special meaning" {
-  expect paths("a\n===\n> - [ ] b\n<!--\n- [ ] c\n-->") == ["c"]
+test "underlines and quotes have no special meaning" {
+  expect paths("a\n===\n> - [ ] b\n- [ ] c") == ["c"]
+}
+
+test "a comment ends with the first line that has -->, and is named by its first line" {
+  expect paths(each("<!-->", "<!--\n<!--\n-->") + "\n- a\n-->") == ["a"]
+  expect read("<!-- a -->\n<!--\n<!--\n```") fails Problem.unclosed_comment(2)
 }
 
 test "a fence that's quoted inside a code block doesn't close it" {

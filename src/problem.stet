@@ -5,6 +5,7 @@ pub type Problem =
   | unclosed_code(line: Size)
   | hidden_task(fence_line: Size, task_line: Size)
   | hidden_fence(fence_line: Size, next_line: Size)
+  | unclosed_comment(line: Size)
   | bad_date(line: Size)
   | two_dates(line: Size)
   | no_task_on(line: Int)
@@ -21,6 +22,7 @@ pub fn Problem.message(self) -> Text {
       "line {fence_line}: this code block isn't closed before the task on line {task_line}"
     :hidden_fence(fence_line, next_line) =>
       "line {fence_line}: this code block isn't closed before another opens on line {next_line}"
+    :unclosed_comment(line) => "line {line}: this comment is never closed"
     :bad_date(line) => "line {line}: expected a real date, such as <2027-01-31> or <2027-01-31 +1w>"
     :two_dates(line) => "line {line}: a task can have only one date"
     :no_task_on(line) => "there's no task on line {line}"

@@ -353,3 +353,14 @@ test "a task in a comment isn't counted or rewritten, and holds nothing up" with
     expect read_file("plan.md") == "# Trip [ordered] [1/2]\n{comment}- [x] {rest}"
   })
 }
+
+test "an underlined heading ends the section above it, with its tags and its order" with scenarios {
+  notes = "# Work #work [ordered]\n- [ ] Draft\n\nHome [0/2] #home\n====\n- [ ] Sweep\n---\n\n"
+    + "Garden\n------\n- [ ] Weed\n"
+  with_notes(notes, () => {
+    expect run_command("show plan.md") == CommandResult {
+      stdout: "Anytime\n   2  Draft  (Work)  #work\n   6  Sweep  (Home [0/2])  #home\n"
+        + "  11  Weed  (Home [0/2] > Garden)  #home\n",
+    }
+  })
+}

@@ -3,12 +3,14 @@
 import server/scenarios { CommandResult, read_file, run_command }
 import ./main
 
-table Level  | prefix: Str | rank: Int {
-  heading    | "# "        | 0
-  subheading | "### "      | 1
-  item       | "- "        | 2
-  subitem    | "  1. "     | 3
-  deep_item  | "\t\t* "    | 4
+table Level  | prefix: Str | underline: Str | rank: Int {
+  heading    | "# "        | ""             | 0
+  underlined | "\n"        | "===\n"        | 0
+  dashed     | "\n"        | "----\n"       | 1
+  subheading | "### "      | ""             | 2
+  item       | "- "        | ""             | 3
+  subitem    | "  1. "     | ""             | 4
+  deep_item  | "\t\t* "    | ""             | 5
 }
 
 table Tick | text: Str {
@@ -101,7 +103,8 @@ fn is_beneath(rows: [Row], at: Int, above: Int) -> Bool {
 }
 
 fn line_of(rows: [Row], at: Int) -> Int {
-  1 + rows[..at].sum(row => 2 + row.filler.text.count("\n"))
+  earlier = rows[..at].map(row => "{row.level.prefix}\n{row.level.underline}{row.filler.text}\n")
+  1 + "{earlier.join("")}{rows[at].level.prefix}".count("\n")
 }
 
 // The row's brackets are words of its title, and not a count.
@@ -178,7 +181,7 @@ fn file_text(rows: [Row], counts: [Text], newline: Str, moved: (Int, Today)? = n
     marks = if at % 2 == 0 { "{count}{date}" } else { "{date}{count}" }
     order = if row.is_ordered { " [ordered]" } else { "" }
     text.add("{row.level.prefix}{row.tick.text}{words(rows, at)} {marks}{order}{row.tag.text}\n")
-    text.add("{row.filler.text}\n")
+    text.add("{row.level.underline}{row.filler.text}\n")
   }
 
   text.replace("\n", newline)

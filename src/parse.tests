@@ -241,3 +241,28 @@ test "comments anywhere, with anything in them, leave the outline as it is witho
   expect read(commented).entries.map(without_places) == read(plain).entries.map(without_places)
   expect open_titles(plain).size == lines.count(((_, line)) => line is :task | :late_opener)
 }
+
+test "only prose at the margin, after a blank line and over a bare underline, is a heading" {
+  (before, may_follow) = each(
+    ("", true),
+    ("\u{feff}", true),
+    ("# a\n## b\n- c\n \n", true),
+    ("a\n", false),
+    ("# a\n", false),
+    ("- a\n", false),
+    ("```\n\n```\n", false),
+    ("<!--\n\n-->\n", false),
+  )
+  prose = ["Home", "[ ] Home [9/9] <2027-01-06> [ordered] #home", "#home", "-1 **é**"]
+  levels = [("===", 1), ("====== \r", 1), ("---", 2), ("------\t", 2)]
+  near_misses = ["==", "--", " ===", "\t---", "=-=", "=== a", "***", "\n==="].map(text => (text, 0))
+  for words in prose[..] + ["", " Home", "\tHome", "- Home", "### Home", "---", "<!-- -->"] {
+    for (underline, level) in levels[..] + near_misses {
+      is_heading = may_follow and prose.has(words) and level > 0
+      hashes = if is_heading { "#".repeat(level) + " " } else { "" }
+      found = read("{before}{words}\n{underline}\n- [ ] d\n## e").entries
+      expected = read("{before}{hashes}{words}\n{underline}x\n- [ ] d\n## e").entries
+      expect found.map(without_places) == expected.map(without_places)
+    }
+  }
+}

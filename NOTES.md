@@ -1,7 +1,9 @@
 # Notes
 
 ## Open questions
-None.
+- **Should an underlined heading be allowed right after a comment or a code block?** Markdown allows
+  it, but the owner's rule asks for a blank line before it, or the top of the file. So there it's prose,
+  and its tasks stay in the section above.
 
 ## Rules that must always hold
 1. A progress count that the program writes or shows equals the boxes beneath it.
@@ -24,7 +26,8 @@ None.
   task that's inside a block but to the left of its fence is refused, as a sign that it was left open.
 - A date on a line with no box is prose, and dates don't pass down.
 - A tab indents to the next fourth column. A paragraph after a blank line ends the items that it isn't
-  indented under. Underlined headings and quotes have no special meaning.
+  indented under. Quotes have no special meaning.
+- A line of just `-` or `=` is never an underlined heading itself. An underline may end with spaces.
 - A comment ends no list, however it's indented. What follows `-->` on its line isn't read either.
 - A tag starts a word, begins with a letter, and goes on with letters, digits, `-`, `_` or `/`. Tags and
   task names ignore case. With several `--tag`s, a task needs them all.

@@ -76,6 +76,10 @@ through the first line that has `-->`. A comment that's never closed is refused.
 means nothing in a code block or later in a line, so the count in `# Trip <!-- [1/2] -->` is still set.
 And if you forget a `-->`, the comment runs to the next one.
 
+**Underlined headings.** A line of prose at the margin is a heading if the next line is just three or
+more `=` (level 1) or `-` (level 2) at the margin. Its markers work as on any heading. The limit: it has
+to be first in the file or right after a blank line, so one that wraps or follows a comment is prose.
+
 ## What's proved
 The proofs start from the outline that the parser finds in a file, and hold for every file. They
 don't say that it's the outline you meant: a task that the parser misses, or words that it takes for a

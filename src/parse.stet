@@ -54,7 +54,7 @@ pub fn read(source: Str) -> Outline {
     }
 
     if fence is some(open) {
-      if open.hides_task(line.text) { fail Problem.hidden_task(open.line, line.number) }
+      if open.hides_task(lines, index) { fail Problem.hidden_task(open.line, line.number) }
       if open.hides_fence(line) { fail Problem.hidden_fence(open.line, line.number) }
       if open.is_closed_by(line.text) { fence = none }
       continue
@@ -66,10 +66,8 @@ pub fn read(source: Str) -> Outline {
     }
 
     fence = opening_fence(line)
-    if heading_start(line.text) is some(start) {
-      builder.add(line.text.bytes.skip(0, "#"), line, start)
-    } else if item_start(line.text) is some(start) {
-      builder.add(item_level(line.text), line, start)
+    if entry_start(lines, index) is some((level, start)) {
+      builder.add(level, line, start)
     } else if follows_blank and not line.text.is_blank() {
       // A new paragraph ends the items that it isn't indented under.
       builder.close(item_level(line.text))
@@ -147,8 +145,9 @@ fn Fence.hides_fence(self, line: Line) -> Bool {
 
 // A task to the left of the fence may be unindented code, or may follow a block that was left open.
 // Guessing wrong would either rewrite the code or hide the task.
-fn Fence.hides_task(self, text: Str) -> Bool {
-  start = heading_start(text) else item_start(text) else return false
+fn Fence.hides_task(self, lines: [Line], index: Size) -> Bool {
+  text = lines[index].text
+  (_, start) = entry_start(lines, index) else return false
   indent(text) < @column and entry_text.has_box(text[start..])
 }
 
@@ -195,7 +194,28 @@ fn width(start: [u8]) -> Int {
   column
 }
 
-// If this line is a heading, returns where its words start.
+// If this line is a heading or a list item, returns its level and where its words start.
+fn entry_start(lines: [Line], index: Size) -> (Int, Size)? {
+  text = lines[index].text
+  if heading_start(text) is some(start) { return (text.bytes.skip(0, "#"), start) }
+  if item_start(text) is some(start) { return (item_level(text), start) }
+  level = try underline_level(try lines.get(index + 1)?.text)
+  is_prose =
+    not text.is_empty() and underline_level(text) is none and opening_fence(lines[index]) is none
+  starts_paragraph = index == 0 or lines[index - 1].text.is_blank()
+  if is_prose and starts_paragraph and indent(text) == 0 { (level, 0) } else { none }
+}
+
+fn underline_level(text: Str) -> Int? {
+  if text.size < 3 or not text.bytes.all(byte => byte == text[0]) { return none }
+  match text[0] {
+    '=' => 1
+    '-' => 2
+    else => none
+  }
+}
+
+// If this line is a heading with #s, returns where its words start.
 fn heading_start(text: Str) -> Size? {
   hashes = text.bytes.skip(0, "#")
   if 1 <= hashes <= deepest_heading { next_word(text, hashes) } else { none }

@@ -57,6 +57,7 @@ test "nothing in a code block is an entry" {
 test "any task to the left of its block's fence is refused" {
   task = each("- [ ] b", " 1. [x] b", "## [ ] b")
   expect read("- a\n  ```\n{task}\n  ```") fails Problem.hidden_task(2, 3)
+  expect read("- a\n  ```\n\n[ ] b\n===\n  ```") fails Problem.hidden_task(2, 4)
 }
 
 test "a fence takes three signs, and only backticks can't come again on its line" {
@@ -83,8 +84,11 @@ test "only a space, x or X makes a box" {
   expect (read("- [{sign}] a").entries[0].mark is not none) == (sign is ' ' | 'x' | 'X')
 }
 
-test "underlines and quotes have no special meaning" {
-  expect paths("a\n===\n> - [ ] b\n- [ ] c") == ["c"]
+test "a quote has no special meaning" { expect paths("> - [ ] b\n- [ ] c") == ["c"] }
+
+test "an underline makes no heading in code, in a comment or at the end of front matter" {
+  source = each("```\n---\n\na\n===\n```", "<!--\n---\n\na\n===\n-->", "---\ntitle: a\n---")
+  expect paths(source).is_empty()
 }
 
 test "a comment ends with the first line that has -->, and is named by its first line" {

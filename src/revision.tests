@@ -8,6 +8,7 @@ const line_starts = ["\n", "\n- ", "\n  - [ ] ", "\n\t* [ ] ", "\n# ", "\n## [ ]
 const markers = ["[/]", "[%]", "[3/4]", " [10/10]", " [100%]", "[ordered]", "[ ]", "[X] "]
 const dates = ["<2027-01-06", " +1w>", "2027-01-06", "<2027-01-06>", "<2027-01-06 +1w>"]
 const signs = ["[", "]", "/", "%", "1", "(", ")", "\\", "`", "```", "#", "é", "<", ">"]
+const blocks = ["\n\n", "\n===\n", "\n---\n", "\n<!--", "-->"]
 const spaces = ["\r", " ", "\t", "\u{feff}"]
 
 table Opening | text: Str {
@@ -17,7 +18,7 @@ table Opening | text: Str {
 }
 
 fn jumble(opening: Opening, picks: [u8]) -> Text {
-  fragments = line_starts[..] + markers + dates + signs + spaces
+  fragments = line_starts[..] + markers + dates + signs + blocks + spaces
   opening.text + picks.map(pick => fragments[Int(pick) % fragments.size]).join("")
 }
 

@@ -364,3 +364,15 @@ test "an underlined heading ends the section above it, with its tags and its ord
     }
   })
 }
+
+test "show alone warns of a deadline that has slashes, or is on a second line" with scenarios {
+  advice = "this date isn't read. Write it like <2027-01-31>, on the task's first line\n"
+  with_notes("- [ ] Pay tax <2027/01/05>\n- [ ] Renew the passport\n  <2027-01-05>\n", () => {
+    expect run_command("show plan.md") == CommandResult {
+      stdout: "Anytime\n  1  Pay tax <2027/01/05>\n  2  Renew the passport\n",
+      stderr: "agenda: line 1: {advice}agenda: line 3: {advice}",
+    }
+
+    expect run_command(each("recount plan.md", "done plan.md 1")).stderr == ""
+  })
+}

@@ -25,6 +25,8 @@
 - A fence that's four or more columns to the right of the one that opened its block is just code. A
   task that's inside a block but to the left of its fence is refused, as a sign that it was left open.
 - A date on a line with no box is prose, and dates don't pass down.
+- `show` warns of unread dates in the whole file, whatever `--tag` keeps. A comment or a code block
+  between a task and its prose is passed over, unless it has a blank line.
 - A tab indents to the next fourth column. A paragraph after a blank line ends the items that it isn't
   indented under. Quotes have no special meaning.
 - A line of just `-` or `=` is never an underlined heading itself. An underline may end with spaces.
@@ -58,8 +60,9 @@
 ### Limits
 - A task in indented code is offered and counted, and one in a quote or after two bullets isn't. Front
   matter is read as outline. One space of indentation makes a subtask.
-- These are prose, with no warning: a marker on an item's second line, a box or tag beside a no-break
-  or full-width space, and a heading after a second byte-order mark. `--tag a,b` finds nothing.
+- These are prose, with no warning: a tag, a count or `[ordered]` on an item's second line, a box or
+  tag beside a no-break or full-width space, and a heading after a second byte-order mark.
+- Inline code can't wrap to a second line. `--tag a,b` finds nothing.
 - An indented code block that's left open can hide a heading, which looks like a comment in its code.
 - A file whose lines end in CR alone is one line, so its later tasks are missed.
 - A save replaces the file, so its hard links keep the old text. Symbolic links are followed.

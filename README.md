@@ -80,6 +80,11 @@ And if you forget a `-->`, the comment runs to the next one.
 more `=` (level 1) or `-` (level 2) at the margin. Its markers work as on any heading. The limit: it has
 to be first in the file or right after a blank line, so one that wraps or follows a comment is prose.
 
+**Dates that aren't read.** If an unfinished task has no date, `show` warns of each line that has `<`,
+four digits, one of `-`, `/` or `.`, and a digit, outside inline code. It looks at the task's own line
+and the prose after it, up to a blank line or the next heading or item. The task stays undated. The
+limit: there's no warning for `<01/05/2027>`, for a date with no `<`, or for one on a bullet of its own.
+
 ## What's proved
 The proofs start from the outline that the parser finds in a file, and hold for every file. They
 don't say that it's the outline you meant: a task that the parser misses, or words that it takes for a

@@ -118,6 +118,21 @@ fn looks_like_date(text: [u8]) -> Bool {
   text is ['<', _, _, _, _, '-', ..] and text[1..5].all(byte => byte.is_digit())
 }
 
+// Outside inline code, the text has something that starts like <2027-0, <2027/0 or <2027.0.
+pub fn mentions_date(text: Str) -> Bool {
+  var position = 0
+  while position < text.size {
+    rest = text.bytes[position..]
+    if rest is ['<', _, _, _, _, '-' | '/' | '.', '0'..='9', ..] and rest.skip(1, digits) == 5 {
+      return true
+    }
+
+    position = markup.end_of_literal(text, position) else (position + 1)
+  }
+
+  false
+}
+
 // Reads what's between the angle brackets.
 fn read_due(text: Str, at: Size) -> Due? {
   claim if result is some(due) {

@@ -51,6 +51,7 @@ fn today_or_local(given: Date?) -> Date {
 fn show(path: Path, options: ShowOptions) {
   var notes = parse.read(io.read_text(path))
   warn_of_miscounts(notes)
+  for line in notes.unread_dates { io.print_error("agenda: {report.unread_date_warning(line)}") }
   notes.recount()
   tags = options.tags.map(tag => unicode.name_key(tag.trim_prefix("#")))
   items = agenda.build(notes, today_or_local(options.today), tags)

@@ -247,6 +247,19 @@ fn warning(rows: [Row], counts: [Text]) -> Text {
     + "`agenda recount` updates it\n"
 }
 
+// The prose has a date, so it gets a warning if it follows an unfinished task that has none.
+fn date_warnings(rows: [Row]) -> Text {
+  var text = ""
+  for at, row in rows {
+    if row.tick != :open or row.when != :undated or row.filler != :prose { continue }
+    line = line_of(rows, at) + row.level.underline.count("\n") + 1
+    text.add("agenda: line {line}: this date isn't read. ")
+    text.add("Write it like <2027-01-31>, on the task's first line\n")
+  }
+
+  text
+}
+
 fn recounted_lines(rows: [Row], was: [Text], now: [Text]) -> Text {
   changed = indexes(rows).filter(at => was[at] != now[at])
   changed.map(at => "Recounted {mention(rows, now, at)} (was {was[at].trim()})\n").join("")
@@ -348,7 +361,7 @@ test "show matches the model" (rows: Rows, wanted: [Tag; 2], counts_are_true: Bo
         named = wanted[..size].filter(tag => tag != :untagged)
         filter = named.map(tag => "--tag '{tag.text.trim()}'").join(" ")
         shown = run_command("show plan.md --today {today.date} {filter}")
-        expect (shown.exit_code, shown.stderr) == (0, warning(rows, counts))
+        expect (shown.exit_code, shown.stderr) == (0, warning(rows, counts) + date_warnings(rows))
         expect without_padding(shown.stdout) == without_padding(agenda_text(rows, named, today))
       }
     }

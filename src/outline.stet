@@ -43,7 +43,11 @@ pub fn Entry.mention(self) -> Text {
   "line {@line}: {printf.replace_control_chars(@title_with_counts())}"
 }
 
-pub type Outline { pub readonly entries: List<Entry> }
+pub type Outline {
+  pub readonly entries: List<Entry>,
+  // The lines that seem to give a date for an unfinished task that has none.
+  pub readonly unread_dates: List<Size>,
+}
   claim every at, entry in @entries { at < entry.end <= @entries.size }
   claim nests(@entries)
 
@@ -60,11 +64,11 @@ pub spec fn nests(entries: [Entry]) -> Bool {
   }
 }
 
-pub fn Outline.new(take entries: List<Entry>) -> Outline {
+pub fn Outline.new(take entries: List<Entry>, take unread_dates: List<Size> = []) -> Outline {
   require every at, entry in entries { at < entry.end <= entries.size }
   proved require nests(entries)
 
-  Outline { entries }
+  Outline { entries, unread_dates }
 }
 
 // The path has all the entries above this one and no others, outermost first.

@@ -42,6 +42,7 @@ pub fn read(source: Str) -> Outline {
   lines = lines_of(source)
   var builder = Builder {}, follows_blank = false
   var fence: Fence? = none, comment_line: Size? = none
+  var unread_dates = List<Size>(), is_in_undated_task = false
   for index, line in lines {
     invariant every entry in builder.entries {
       entry.line <= index
@@ -53,6 +54,7 @@ pub fn read(source: Str) -> Outline {
       builder.entries[at - 1].line < builder.entries[at].line
     }
 
+    if line.text.is_blank() { is_in_undated_task = false }
     if fence is some(open) {
       if open.hides_task(lines, index) { fail Problem.hidden_task(open.line, line.number) }
       if open.hides_fence(line) { fail Problem.hidden_fence(open.line, line.number) }
@@ -68,9 +70,15 @@ pub fn read(source: Str) -> Outline {
     fence = opening_fence(line)
     if entry_start(lines, index) is some((level, start)) {
       builder.add(level, line, start)
+      added = builder.entries[builder.entries.size - 1]
+      is_in_undated_task = added.is_open() and added.due is none
     } else if follows_blank and not line.text.is_blank() {
       // A new paragraph ends the items that it isn't indented under.
       builder.close(item_level(line.text))
+    }
+
+    if is_in_undated_task and fence is none and entry_text.mentions_date(line.text) {
+      unread_dates.push(line.number)
     }
 
     follows_blank = line.text.is_blank()
@@ -82,7 +90,7 @@ pub fn read(source: Str) -> Outline {
 
   builder.close(0)
   builder.keep_own_numbers(lines)
-  Outline.new(take builder.entries)
+  Outline.new(take builder.entries, unread_dates)
 }
 
 // The entry is a list item that has a count, but no box beneath it.

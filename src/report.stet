@@ -111,3 +111,7 @@ pub fn miscount_warning(notes: Outline) -> Text? {
 
   "progress is out of date on {lines}. `agenda recount` updates it"
 }
+
+pub fn unread_date_warning(line: Size) -> Text {
+  "line {line}: this date isn't read. Write it like <2027-01-31>, on the task's first line"
+}

@@ -120,6 +120,8 @@ fn looks_like_date(text: [u8]) -> Bool {
 
 // Outside inline code, the text has something that starts like <2027-0, <2027/0 or <2027.0.
 pub fn mentions_date(text: Str) -> Bool {
+  if not text.has('<') { return false }  // Most lines stop here, which is much quicker.
+
   var position = 0
   while position < text.size {
     rest = text.bytes[position..]

@@ -27,6 +27,10 @@ fn end_of_code(text: Str, start: Size) -> Size {
 // Returns where each marker starts. Brackets that touch are judged together, since [1/2][50%] is
 // two counts but [1/2][label] is a link.
 pub fn marker_starts(text: Str, has_marker_shape: fn([u8]) -> Bool) -> Set<Size> {
+  claim every at in result {
+    any end in at..=text.size { has_marker_shape(text.bytes[at..end]) }
+  }
+
   spans = outermost_brackets(text)
   var starts = Set<Size>(), first = 0
   for last, span in spans {

@@ -32,7 +32,7 @@ type Builder { entries: List<Entry> = [], unclosed: List<Unclosed> = [] }
   }
 
 pub fn read(source: Str) -> Outline {
-  claim if succeeds { places.points_into(result, source) }
+  claim if succeeds { places.points_into(result.entries, source) }
 
   // Only counts are ever recounted, so the numbers on an item with nothing to count are safe.
   claim if succeeds and lines_of(source) returns lines {
@@ -89,7 +89,7 @@ pub fn read(source: Str) -> Outline {
   if comment_line is some(line) { fail Problem.unclosed_comment(line) }
 
   builder.close(0)
-  builder.keep_own_numbers(lines)
+  builder.keep_own_numbers(lines, source)
   Outline.new(take builder.entries, unread_dates)
 }
 
@@ -107,14 +107,18 @@ spec fn is_line_of(line: Line, source: [u8]) -> Bool {
     and every at in line.at..line.at + line.text.size { places.is_on_line(source, at, line.number) }
 }
 
+spec fn are_lines_of(lines: [Line], source: [u8]) -> Bool {
+  every index, line in lines { line.number == index + 1 and is_line_of(line, source) }
+}
+
 fn lines_of(source: Str) -> List<Line> {
-  claim every index, line in result { line.number == index + 1 and is_line_of(line, source) }
+  claim are_lines_of(result, source)
 
   body = source.trim_prefix(byte_order_mark)
   var lines = List<Line>(), at = source.size - body.size
   while at < source.size {
     invariant if at < source.size { places.is_on_line(source, at, lines.size + 1) }
-    invariant every index, line in lines { line.number == index + 1 and is_line_of(line, source) }
+    invariant are_lines_of(lines, source)
 
     end = at + source.bytes[at..].find_or_end('\n')
     prove every inside in at..=end { source.bytes[..inside].count_of('\n') == lines.size }
@@ -175,8 +179,17 @@ fn Builder.close(edit self, level: Int) {
 
 // A list item with no box beneath it has no counts. That isn't known when its line is first read,
 // so one that seemed to have some is read again.
-fn Builder.keep_own_numbers(edit self, lines: [Line]) {
-  for at in 0..@entries.size {
+fn Builder.keep_own_numbers(edit self, lines: [Line], source: Str) {
+  proved require are_lines_of(lines, source) and places.points_into(@entries, source)
+  claim if succeeds { places.points_into(@entries, source) }
+  claim if succeeds {
+    every at in 0..@entries.size { not counts_nothing(@entries, lines, at) }
+  }
+
+  for at in reverse 0..@entries.size {
+    invariant places.points_into(@entries, source)
+    invariant every later in at..@entries.size { not counts_nothing(@entries, lines, later) }
+
     entry = @entries[at]
     if entry.counts.is_empty() { continue }
     if @entries[at + 1..entry.end].any(below => below.mark is not none) { continue }

@@ -1,14 +1,14 @@
 // What it means for an outline's offsets to be right. The parser proves this, and the claims about
 // a changed file start from it.
 import time
-import ./outline { Due, Entry, Mark, Outline }
+import ./outline { Due, Entry, Mark }
 import ./progress { Count, Style }
 
 // Each entry has a line of its own, and its box, date and counts are there, at their offsets.
-pub spec fn points_into(notes: Outline, source: [u8]) -> Bool {
-  (every entry in notes.entries {
+pub spec fn points_into(entries: [Entry], source: [u8]) -> Bool {
+  (every entry in entries {
     is_written_in(entry, source, 0) and is_on_its_line(entry, source)
-  }) and every at in 1..notes.entries.size { notes.entries[at - 1].line < notes.entries[at].line }
+  }) and every at in 1..entries.size { entries[at - 1].line < entries[at].line }
 }
 
 // `text` is a part of the file that begins at the offset `start`.

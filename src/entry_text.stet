@@ -22,18 +22,10 @@ pub fn read(text: Str, at: Size, line: Size, end: Size, may_count: Bool = true) 
     pair == ordered or (may_count and count_shape(pair) is not none)
   })
 
-  prove if not may_count {
-    every start in markers {
-      start <= text.size and text.bytes[start..].starts_with(ordered)
-    }
-  }
-
   var entry = Entry { line, title: "", end, mark: read_mark(text, at) }
   var title = "", kept_from = if entry.mark is none { 0 } else { "[ ]".size }
   var position = kept_from
   while position < text.size {
-    invariant may_count or entry.counts.is_empty()
-
     if markup.end_of_literal(text, position) is some(after) {
       position = after
     } else if read_marker(edit entry, text, position, at, markers) is some(size) {

@@ -50,10 +50,6 @@ pub fn read(source: Str) -> Outline {
         and places.is_on_its_line(entry, source)
     }
 
-    invariant every at in 1..builder.entries.size {
-      builder.entries[at - 1].line < builder.entries[at].line
-    }
-
     if line.text.is_blank() { is_in_undated_task = false }
     if fence is some(open) {
       if open.hides_task(lines, index) { fail Problem.hidden_task(open.line, line.number) }

@@ -68,8 +68,9 @@ has no boxes, and an item's numbers become one when you give it a subtask. Backt
 
 **A forgotten closing fence.** Every command refuses the file, naming both lines, if a code block
 holds an opening fence that would close it but for its words, such as `~~~sh` after `~~~`. To quote
-one, make the outer fence longer. The limit: if the next block's fence has no words, it closes the
-first block. The tasks between them are then hidden, unless that leaves a block open at the end.
+one, make the outer fence longer. The limit: this doesn't catch a next block whose fence has no words,
+is shorter, has the other sign, follows a bullet or is four columns further in. Unless a block is then
+still open at the end of the file, the tasks in between can be hidden with no warning.
 
 **Comments.** Nothing is read or rewritten from a line that starts with `<!--`, after any indentation,
 through the first line that has `-->`. A comment that's never closed is refused. The limit: `<!--`
@@ -91,6 +92,8 @@ don't say that it's the outline you meant: a task that the parser misses, or wor
 count, would break none of them.
 - **Reading.** Each box, date and count that's found is really in the file, at that place and on its
   entry's line. Whatever is beneath an entry is also beneath those above that one.
+- **Your own numbers.** No count has a leading zero, or is on a list item with no box beneath it. By
+  the next two rules, no other numbers in square brackets are rewritten.
 - **Checking off.** The new text is the old one, byte for byte, except for an `x` in the task's box
   or its new date, and the counts above the task, which become true. No count goes from right to
   wrong. Once the task is found, it's refused only if it's finished, waiting or out of dates.
@@ -110,12 +113,14 @@ count, would break none of them.
   never if another task fits better, or another unfinished one fits as well.
 
 ## What's only tested
-- **Understanding the Markdown:** that every entry and marker is found and nothing in prose or code
-  is, that brackets in a link aren't a marker, which entry is beneath which, and how titles, tags,
-  `[ordered]` and repeats are read. Also that a changed file reads back as the same outline.
+- **Understanding the Markdown:** that every entry and marker is found and nothing in prose, code
+  or a comment is, which lines are headings and which are items, that brackets in a link aren't a
+  marker, which entry is beneath which, and how titles, tags, `[ordered]` and repeats are read. Also
+  that a changed file reads back as the same outline.
+- **Catching slips:** refusing a code block or a comment that's left open, and finding unread dates.
 - **Finding a task:** that a name which fits is accepted, and evening out its case and spacing.
-- **What's printed:** the agenda's sorting and layout, the summaries, the refusals, and the lines
-  that a warning names.
+- **What's printed:** the agenda's sorting and layout, the summaries with their old counts, the
+  refusals, and the lines that a warning names.
 - **The command around the proved parts:** that the options reach them, that `show` recounts first,
   that the warning is about the file as it now stands, and that the new text is what's saved.
   Simulated crashes and simultaneous runs test that the file is never half written and that no
@@ -123,7 +128,8 @@ count, would break none of them.
 
 On generated outlines, each command's file, messages and exit code are compared with a plain model's,
 apart from the agenda's padding. Jumbled markup is recounted, checked off and read back. Generated
-code blocks and lines of links are compared with the tasks and markers that they were written from.
+code blocks, comments, numbers, dates and lines of links are compared with the tasks, markers and
+warnings that they were written from.
 
 ## What's checked as it runs
 The proofs don't rule out a panic. If two changes overlapped or cut a character in two, the command

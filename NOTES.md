@@ -29,7 +29,7 @@
   between a task and its prose is passed over, unless it has a blank line.
 - A tab indents to the next fourth column. A paragraph after a blank line ends the items that it isn't
   indented under. Quotes have no special meaning.
-- A line of just `-` or `=` is never an underlined heading itself. An underline may end with spaces.
+- An underline may end with spaces. A line that looks like one is never a heading itself.
 - A comment ends no list, however it's indented. What follows `-->` on its line isn't read either.
 - A tag starts a word, begins with a letter, and goes on with letters, digits, `-`, `_` or `/`. Tags and
   task names ignore case. With several `--tag`s, a task needs them all.

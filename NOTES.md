@@ -1,9 +1,7 @@
 # Notes
 
 ## Open questions
-- **Should an underlined heading be allowed right after a comment or a code block?** Markdown allows
-  it, but the owner's rule asks for a blank line before it, or the top of the file. So there it's prose,
-  and its tasks stay in the section above.
+None.
 
 ## Rules that must always hold
 1. A progress count that the program writes or shows equals the boxes beneath it.
@@ -15,6 +13,12 @@
 6. My file is never left half written, and two check-offs at once don't lose either.
 7. Numbers that aren't a count, and whatever is in a comment, are never rewritten.
 8. Whenever a count is rewritten, I'm shown what it was.
+9. In `week`, a task's day is never later than that of an unfinished task above it, or one that it
+   holds up.
+10. In `week`, every unfinished task with the wanted tags either has exactly one row without
+    `(again)`, or is counted once under `Not shown`.
+11. The `(again)` rows are on exactly the days of the plan that `done` would move the task to, if I
+    followed it.
 
 ## Other rules
 - The notation is Markdown, with the additions in README.md. A list is ordered only if its parent says
@@ -24,12 +28,13 @@
   dates, or something on a task starts like `<2027-` and isn't a valid date.
 - A fence that's four or more columns to the right of the one that opened its block is just code. A
   task that's inside a block but to the left of its fence is refused, as a sign that it was left open.
-- A date on a line with no box is prose, and dates don't pass down.
-- `show` warns of unread dates in the whole file, whatever `--tag` keeps. A comment or a code block
-  between a task and its prose is passed over, unless it has a blank line.
+- A date on a line with no box is prose, and dates pass between tasks only in `week`.
+- `show` and `week` warn of unread dates in the whole file, whatever `--tag` keeps. A comment or a code
+  block between a task and its prose is passed over, unless it has a blank line.
 - A tab indents to the next fourth column. A paragraph after a blank line ends the items that it isn't
   indented under. Quotes have no special meaning.
 - An underline may end with spaces. A line that looks like one is never a heading itself.
+- An underlined heading may come right after a comment or a code block. Only a fenced block counts.
 - A comment ends no list, however it's indented. What follows `-->` on its line isn't read either.
 - A tag starts a word, begins with a letter, and goes on with letters, digits, `-`, `_` or `/`. Tags and
   task names ignore case. With several `--tag`s, a task needs them all.

@@ -79,7 +79,8 @@ And if you forget a `-->`, the comment runs to the next one.
 
 **Underlined headings.** A line of prose at the margin is a heading if the next line is just three or
 more `=` (level 1) or `-` (level 2) at the margin. Its markers work as on any heading. The limit: it has
-to be first in the file or right after a blank line, so one that wraps or follows a comment is prose.
+to be first in the file or right after a blank line, a comment or a fenced code block, so one that wraps
+is prose.
 
 **Dates that aren't read.** If an unfinished task has no date, `show` warns of each line that has `<`,
 four digits, one of `-`, `/` or `.`, and a digit, outside inline code. It looks at the task's own line

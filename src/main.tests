@@ -438,3 +438,12 @@ test "show warns of just those lines of an undated task that look like they have
       == expected.map(line => "agenda: line {line}: this date isn't read")
   })
 }
+
+test "an underlined heading may come right after a comment or a code block" with scenarios {
+  notes =
+    "<!-- my plan -->\nWork #work\n====\n- [ ] Draft\n```\n```\nHome #home\n====\n- [ ] Sweep\n"
+  with_notes(notes, () => {
+    expect run_command("show plan.md --today 2027-01-06")
+      == CommandResult { stdout: "Anytime\n  4  Draft  (Work)  #work\n  9  Sweep  (Home)  #home\n" }
+  })
+}

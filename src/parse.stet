@@ -42,6 +42,7 @@ pub fn read(source: Str) -> Outline {
   lines = lines_of(source)
   var builder = Builder {}, follows_blank = false
   var fence: Fence? = none, comment_line: Size? = none
+  var after_block: Size? = none  // The index of the line after the latest code block or comment.
   var unread_dates = List<Size>(), is_in_undated_task = false
   for index, line in lines {
     invariant every entry in builder.entries {
@@ -55,16 +56,18 @@ pub fn read(source: Str) -> Outline {
       if open.hides_task(lines, index) { fail Problem.hidden_task(open.line, line.number) }
       if open.hides_fence(line) { fail Problem.hidden_fence(open.line, line.number) }
       if open.is_closed_by(line.text) { fence = none }
+      after_block = index + 1
       continue
     }
 
     if comment_line is not none or line.text.trim_start().starts_with("<!--") {
       comment_line = if line.text.contains("-->") { none } else { comment_line else line.number }
+      after_block = index + 1
       continue
     }
 
     fence = opening_fence(line)
-    if entry_start(lines, index) is some((level, start)) {
+    if entry_start(lines, index, follows_block: after_block == index) is some((level, start)) {
       builder.add(level, line, start)
       added = builder.entries[builder.entries.size - 1]
       is_in_undated_task = added.is_open() and added.due is none
@@ -155,7 +158,7 @@ fn Fence.hides_fence(self, line: Line) -> Bool {
 // Guessing wrong would either rewrite the code or hide the task.
 fn Fence.hides_task(self, lines: [Line], index: Size) -> Bool {
   text = lines[index].text
-  (_, start) = entry_start(lines, index) else return false
+  (_, start) = entry_start(lines, index, follows_block: false) else return false
   indent(text) < @column and entry_text.has_box(text[start..])
 }
 
@@ -212,14 +215,14 @@ fn width(start: [u8]) -> Int {
 }
 
 // If this line is a heading or a list item, returns its level and where its words start.
-fn entry_start(lines: [Line], index: Size) -> (Int, Size)? {
+fn entry_start(lines: [Line], index: Size, follows_block: Bool) -> (Int, Size)? {
   text = lines[index].text
   if heading_start(text) is some(start) { return (text.bytes.skip(0, "#"), start) }
   if item_start(text) is some(start) { return (item_level(text), start) }
   level = try underline_level(try lines.get(index + 1)?.text)
   is_prose =
     not text.is_empty() and underline_level(text) is none and opening_fence(lines[index]) is none
-  starts_paragraph = index == 0 or lines[index - 1].text.is_blank()
+  starts_paragraph = index == 0 or follows_block or lines[index - 1].text.is_blank()
   if is_prose and starts_paragraph and indent(text) == 0 { (level, 0) } else { none }
 }
 

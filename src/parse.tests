@@ -246,7 +246,7 @@ test "comments anywhere, with anything in them, leave the outline as it is witho
   expect open_titles(plain).size == lines.count(((_, line)) => line is :task | :late_opener)
 }
 
-test "only prose at the margin, after a blank line and over a bare underline, is a heading" {
+test "only prose at the margin, starting a paragraph and over a bare underline, is a heading" {
   (before, may_follow) = each(
     ("", true),
     ("\u{feff}", true),
@@ -254,8 +254,14 @@ test "only prose at the margin, after a blank line and over a bare underline, is
     ("a\n", false),
     ("# a\n", false),
     ("- a\n", false),
-    ("```\n\n```\n", false),
-    ("<!--\n\n-->\n", false),
+    ("```\n\n```\n", true),
+    ("<!--\n\n-->\n", true),
+    ("- ~~~\n  ~~~\n", true),
+    ("a\n  <!-- b --> c\n", true),
+    ("```\n```\na\n", false),
+    ("<!-- a -->\nb\n", false),
+    ("a <!-- b -->\n", false),
+    ("```a```\n", false),
   )
   prose = ["Home", "[ ] Home [9/9] <2027-01-06> [ordered] #home", "#home", "-1 **é**"]
   levels = [("===", 1), ("====== \r", 1), ("---", 2), ("------\t", 2)]

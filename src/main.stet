@@ -11,6 +11,7 @@ import ./parse
 import ./problem { Problem }
 import ./report
 import ./revision { Revision }
+import ./week
 
 // Notes are only ever written by `change_notes`.
 claim never uses files except [files.read, change_notes]
@@ -18,6 +19,7 @@ claim never uses files except [files.read, change_notes]
 // Builds an agenda from the tasks in a Markdown outline.
 type Command =
   | show(file: cli.File, ShowOptions)  // print the unfinished tasks
+  | week(file: cli.File, WeekOptions)  // lay out the coming days, one by one
   // check off a task, by its line number or words from its title
   | done(file: cli.File, task: Text, DoneOptions)
   | recount(file: cli.File)  // set every progress count from its boxes
@@ -25,6 +27,12 @@ type Command =
 data ShowOptions {
   tags: List<Text>,  // only the tasks that have this tag, or all of them if it's repeated
   today: Date?,      // the day to plan from, in place of the local date
+}
+
+data WeekOptions {
+  days: week.DayCount = 7,  // how many days to plan
+  tags: List<Text>,         // only the tasks that have this tag, or all of them if it's repeated
+  today: Date?,             // the day to plan from, in place of the local date
 }
 
 data DoneOptions {
@@ -35,6 +43,10 @@ data DoneOptions {
 Command is cli.Cli
 DoneOptions is cli.Cli { today as "--today DATE" }
 ShowOptions is cli.Cli { tags as "-t --tag TAG", today as "--today DATE" }
+
+WeekOptions is cli.Cli {
+  days as "--days N", tags as "-t --tag TAG", today as "--today DATE"
+}
 
 // The change was saved, so running the command again could do it twice.
 type SummaryLost { cause: io.Error, summary: Text }
@@ -48,14 +60,29 @@ fn today_or_local(given: Date?) -> Date {
   given else zone.local(system.time_zone()).to_local(Clock.now()).date
 }
 
-fn show(path: Path, options: ShowOptions) {
+// Reads the notes with their true counts, and warns of the slips in the file.
+fn read_for_display(path: Path) -> Outline {
   var notes = parse.read(io.read_text(path))
   warn_of_miscounts(notes)
   for line in notes.unread_dates { io.print_error("agenda: {report.unread_date_warning(line)}") }
   notes.recount()
-  tags = options.tags.map(tag => unicode.name_key(tag.trim_prefix("#")))
-  items = agenda.build(notes, today_or_local(options.today), tags)
+  notes
+}
+
+fn tag_keys(tags: [Text]) -> List<Text> { tags.map(tag => unicode.name_key(tag.trim_prefix("#"))) }
+
+fn show(path: Path, options: ShowOptions) {
+  notes = read_for_display(path)
+  items = agenda.build(notes, today_or_local(options.today), tag_keys(options.tags))
   io.with_stdout(add => add(report.format_agenda(notes, items)))
+}
+
+fn show_week(path: Path, options: WeekOptions) {
+  notes = read_for_display(path)
+  today = today_or_local(options.today)
+  items = agenda.build(notes, today, tag_keys(options.tags))
+  plan = week.plan(notes, items, today, options.days)
+  io.with_stdout(add => add(report.format_week(notes, items, plan)))
 }
 
 fn done(path: Path, name: Str, options: DoneOptions) {
@@ -85,6 +112,7 @@ fn warn_of_miscounts(notes: Outline) {
 fn run(command: Command) {
   match command {
     :show(file, options) => show(file.path(), options)
+    :week(file, options) => show_week(file.path(), options)
     :done(file, task, options) => done(file.path(), task, options)
     :recount(file) => change_notes(file.path(), revision.recount)
   }

@@ -71,7 +71,7 @@ test "every command refuses a faulty file, and leaves it alone" with scenarios {
   )
   notes = "# [ ] a [9/9]\n{fault}\n"
   with_notes(notes, () => {
-    expect run_command(each("show plan.md", "done plan.md 1", "recount plan.md"))
+    expect run_command(each("show plan.md", "week plan.md", "done plan.md 1", "recount plan.md"))
       == CommandResult { exit_code: 1, stderr: "agenda: line 2: {message}\n" }
     expect read_file("plan.md") == notes
   })
@@ -143,6 +143,8 @@ test "today is the local date" with scenarios {
     write_file("plan.md", "- [ ] Call <{east.to_local(Clock.now()).date}>")
     expect run_command("TZ=EAST-14 show plan.md").stdout.starts_with("Today")
     expect run_command("TZ=WEST12 show plan.md").stdout.starts_with("Upcoming")
+    expect run_command("TZ=EAST-14 week plan.md --days 1").stdout.contains("  1  Call")
+    expect run_command("TZ=WEST12 week plan.md --days 1").stdout.contains("1 later")
     expect run_command("TZ=Nowhere/Town show plan.md").exit_code == 2
   })
 }
@@ -365,7 +367,7 @@ test "an underlined heading ends the section above it, with its tags and its ord
   })
 }
 
-test "show alone warns of a deadline that has slashes, or is on a second line" with scenarios {
+test "show warns of a date with slashes or on a second line, and a change doesn't" with scenarios {
   advice = "this date isn't read. Write it like <2027-01-31>, on the task's first line\n"
   with_notes("- [ ] Pay tax <2027/01/05>\n- [ ] Renew the passport\n  <2027-01-05>\n", () => {
     expect run_command("show plan.md") == CommandResult {

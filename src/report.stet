@@ -1,9 +1,10 @@
-// Lays out the agenda for a terminal.
+// Lays out the agenda and the week for a terminal.
 import printf
 import time { Date }
 import ./agenda { Item, Section }
 import ./ordering
 import ./outline { Entry, Outline }
+import ./week { Plan, Row }
 
 const weekdays = ["Mon", "Tue", "Wed", "Thu", "Fri", "Sat", "Sun"]
 
@@ -28,20 +29,72 @@ fn sort_day(entry: Entry) -> Int {
 }
 
 fn format_rows(notes: Outline, items: [Item]) -> Text {
-  line_width = "{notes.entries.last()?.line else 0}".size
   date_width = items.map(item => date_column(notes.entries[item.task]).size).max() else 0
+  columns = Columns.new(notes, date_width)
   var rows = ""
   for item in items {
-    entry = notes.entries[item.task]
-    line = "{entry.line}".pad_start(line_width)
-    rows.add("  {line}  {date_column(entry).pad_end(date_width)}{describe(notes, item)}\n")
-    if item.waits_for is some(earlier) {
-      indent = " ".repeat(line_width + date_width)
-      rows.add("    {indent}  waits for {notes.entries[earlier].mention()}\n")
-    }
+    columns.add_task(edit rows, notes, item, date_column(notes.entries[item.task]))
   }
 
   rows
+}
+
+pub fn format_week(notes: Outline, items: [Item], plan: Plan) -> Text {
+  days = plan.today.through(plan.last_day)
+  var overdue = List<Row>(), by_day = List.filled(days.size, List<Row>())
+  for row in plan.rows {
+    offset = time.days_between(plan.today, row.day)
+    if offset < 0 { overdue.push(row) } else { by_day[offset].push(row) }
+  }
+
+  var output = ""
+  if not overdue.is_empty() {
+    overdue.sort_by_int(row => row.day.day_number())
+    output.add("Overdue\n{format_week_rows(notes, items, overdue, has_dates: true)}\n")
+  }
+
+  for offset, day in days {
+    rows = format_week_rows(notes, items, by_day[offset], has_dates: false)
+    output.add("{format_date(day)}\n{if rows.is_empty() { "  Nothing due.\n" } else { rows }}\n")
+  }
+
+  output.add("Not shown: {plan.later} later, {plan.undated} undated\n")
+  output
+}
+
+fn format_week_rows(notes: Outline, items: [Item], rows: [Row], has_dates: Bool) -> Text {
+  columns = Columns.new(notes, if has_dates { "Wed 2027-01-06  ".size } else { 0 })
+  var output = ""
+  for row in rows {
+    date = if has_dates { format_date(row.day) } else { "" }
+    columns.add_task(edit output, notes, items[row.item], date)
+    if row.needed_for is some(other) {
+      columns.add_reason(edit output, "needed for", notes.entries[other])
+    }
+  }
+
+  output
+}
+
+// The widths of the columns before a task's title.
+data Columns { line_width: Size, date_width: Size }
+
+fn Columns.new(notes: Outline, date_width: Size) -> Columns {
+  Columns { line_width: "{notes.entries.last()?.line else 0}".size, date_width }
+}
+
+fn Columns.add_task(self, edit output: Text, notes: Outline, item: Item, date: Str) {
+  line = "{notes.entries[item.task].line}".pad_start(@line_width)
+  output.add("  {line}  {date.pad_end(@date_width)}{describe(notes, item)}\n")
+  if item.waits_for is some(earlier) {
+    @add_reason(edit output, "waits for", notes.entries[earlier])
+  }
+}
+
+// Names another task, on a line beneath a row.
+fn Columns.add_reason(self, edit output: Text, relation: Str, other: Entry) {
+  indent = " ".repeat(@line_width + @date_width)
+  output.add("    {indent}  {relation} {other.mention()}\n")
 }
 
 fn date_column(entry: Entry) -> Text {

@@ -70,7 +70,7 @@ pub fn Repeat.next(self, due: Date, today: Date) -> Date? {
       if next > due { next } else { @after(due, 1) }
     }
     :catch_up => {
-      missed = max(@units_between(due, today), 0) / @unit.size / @count
+      missed = @intervals_between(due, today)
 
       // No earlier date on the schedule is after today, so there are only two to try.
       prove every intervals in 1..missed {
@@ -86,7 +86,7 @@ pub fn Repeat.next(self, due: Date, today: Date) -> Date? {
 }
 
 // In a month that's too short for the day, this gives the month's last day.
-fn Repeat.after(self, date: Date, intervals: Int) -> Date? {
+pub fn Repeat.after(self, date: Date, intervals: Int) -> Date? {
   claim if result is some(later) { @lands_on(date, intervals, later) }
   claim every later: Date {
     if @lands_on(date, intervals, later) { result == later }
@@ -108,6 +108,12 @@ fn Repeat.after(self, date: Date, intervals: Int) -> Date? {
 
   distance = try (try intervals.checked_mul(@count)).checked_mul(@unit.size)
   if @unit.is_in_months { date.plus_months(distance) } else { date.plus_days(distance) }
+}
+
+// Counts the whole intervals that fit, going by calendar months whatever the day. It's never
+// negative.
+pub fn Repeat.intervals_between(self, since: Date, to: Date) -> Int {
+  max(@units_between(since, to), 0) / @unit.size / @count
 }
 
 // Counts days, or calendar months whatever the day, according to the unit.

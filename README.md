@@ -33,6 +33,7 @@ Build it with `stet build -o agenda`, and try it on a copy of [example.md](examp
 
 ## Commands
 - `show FILE` prints the agenda. `--tag TAG` keeps the tasks with that tag, and may be repeated.
+- `week FILE` plans seven days from today, or `--days N` from 1 to 366. It takes `--tag` too.
 - `done FILE TASK` checks off a task, named by its line number or a part of its title. A repeating
   task gets its next date and stays open, unless you add `--final`.
 - `recount FILE` sets every progress count, after you've edited the file by hand.
@@ -44,6 +45,34 @@ printed after the save, so a kill or a disk error just then can lose it.
 Today is the local date, or `--today DATE`. The exit code is 1 for a mistake in the notes or a task
 that can't be checked off, and the file is then unchanged. It's 2 for a wrong command line, or if
 reading or writing fails, and 3 if a change was saved but its summary couldn't be printed.
+
+## Planning the week
+    $ ./agenda week example.md --today 2027-01-08 --days 4
+    Overdue
+      11  Mon 2027-01-04  Water the plants  (Home [1/6] > Chores [0%])  #home
+      12  Wed 2027-01-06  Pay the rent  (Home [1/6] > Chores [0%])  #home #money
+
+    Fri 2027-01-08
+      Nothing due.
+
+    Sat 2027-01-09
+       7  Pour the base  (Home [1/6] > Shed [1/3])  #home #diy
+
+    Sun 2027-01-10
+      Nothing due.
+
+    Mon 2027-01-11
+      11  (again) Water the plants  (Home [1/6] > Chores [0%])  #home
+
+    Not shown: 0 later, 2 undated
+
+**A task's day** is the earliest of its own date, that of any unfinished task above it, and that of any
+unfinished task in a later step of an ordered list that it's in. If that isn't its own date, a line
+like `needed for line 3: Write the draft` says whose it is. `--tag` never changes a task's day.
+
+**A repeating task** is listed `(again)` on each date that `done` would move it to if you followed the
+plan. An overdue one is checked off today until its date is no longer past. A waiting one has no later
+rounds. `week` has the counts, warnings and refusals of `show`, and never changes the file.
 
 ## Writing notes
 Headings (`#` to `######`, at the left margin) nest by level, and list items (`-`, `*`, `+`, `1.` or
@@ -82,8 +111,8 @@ more `=` (level 1) or `-` (level 2) at the margin. Its markers work as on any he
 to be first in the file or right after a blank line, a comment or a fenced code block, so one that wraps
 is prose.
 
-**Dates that aren't read.** If an unfinished task has no date, `show` warns of each line that has `<`,
-four digits, one of `-`, `/` or `.`, and a digit, outside inline code. It looks at the task's own line
+**Dates that aren't read.** If an unfinished task has no date, `show` and `week` warn of each line
+that has `<`, four digits, one of `-`, `/` or `.`, and a digit, outside inline code. It looks at the task's own line
 and the prose after it, up to a blank line or the next heading or item. The task stays undated. The
 limit: there's no warning for `<01/05/2027>`, for a date with no `<`, or for one on a bullet of its own.
 
@@ -119,6 +148,7 @@ count, would break none of them.
   marker, which entry is beneath which, and how titles, tags, `[ordered]` and repeats are read. Also
   that a changed file reads back as the same outline.
 - **Catching slips:** refusing a code block or a comment that's left open, and finding unread dates.
+- **The week:** each task's day, its later rounds, and that it has one row or is counted once.
 - **Finding a task:** that a name which fits is accepted, and evening out its case and spacing.
 - **What's printed:** the agenda's sorting and layout, the summaries with their old counts, the
   refusals, and the lines that a warning names.

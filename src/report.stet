@@ -67,7 +67,7 @@ fn format_week_rows(notes: Outline, items: [Item], rows: [Row], has_dates: Bool)
   var output = ""
   for row in rows {
     date = if has_dates { format_date(row.day) } else { "" }
-    columns.add_task(edit output, notes, items[row.item], date)
+    columns.add_task(edit output, notes, items[row.item], date, row.is_again)
     if row.needed_for is some(other) {
       columns.add_reason(edit output, "needed for", notes.entries[other])
     }
@@ -83,9 +83,17 @@ fn Columns.new(notes: Outline, date_width: Size) -> Columns {
   Columns { line_width: "{notes.entries.last()?.line else 0}".size, date_width }
 }
 
-fn Columns.add_task(self, edit output: Text, notes: Outline, item: Item, date: Str) {
+fn Columns.add_task(
+  self,
+  edit output: Text,
+  notes: Outline,
+  item: Item,
+  date: Str,
+  is_again: Bool = false,
+) {
+  again: Str = if is_again { "(again) " } else { "" }
   line = "{notes.entries[item.task].line}".pad_start(@line_width)
-  output.add("  {line}  {date.pad_end(@date_width)}{describe(notes, item)}\n")
+  output.add("  {line}  {date.pad_end(@date_width)}{again}{describe(notes, item)}\n")
   if item.waits_for is some(earlier) {
     @add_reason(edit output, "waits for", notes.entries[earlier])
   }

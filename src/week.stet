@@ -3,6 +3,7 @@ import time { Date }
 import ./agenda { Item }
 import ./deadline
 import ./outline { Outline }
+import ./rounds
 
 pub type DayCount = Int where 1 <= it <= 366
 
@@ -14,6 +15,8 @@ pub data Row {
   day: Date,
   // The entry whose date the task took, if its day isn't its own date.
   needed_for: Size? = none,
+  // It's a later round of a repeating task.
+  is_again: Bool = false,
 }
 
 pub data Plan {
@@ -38,9 +41,25 @@ pub fn plan(notes: Outline, items: [Item], today: Date, days: DayCount) -> Plan 
       some(due) => {
         needed_for = if due.task == item.task { none } else { some(due.task) }
         rows.push(Row { item: at, day: due.date, needed_for })
+        for day in later_rounds(
+          notes,
+          item,
+          if due.date < today { today } else { due.date },
+          last_day,
+        ) {
+          rows.push(Row { item: at, day, is_again: true })
+        }
       }
     }
   }
 
   Plan { today, last_day, rows, later, undated }
+}
+
+// `done` refuses a task that waits, so that has none.
+fn later_rounds(notes: Outline, item: Item, done_on: Date, last_day: Date) -> List<Date> {
+  if item.waits_for is not none { return [] }
+  due = notes.entries[item.task].due else return []
+  repeat = due.repeat else return []
+  rounds.later(repeat, due.date, done_on, last_day)
 }

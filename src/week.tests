@@ -66,3 +66,154 @@ test "any other number of days exits with 2" with scenarios {
     expect refused.stderr.contains("days")
   })
 }
+
+test "an undated step is listed on the day of the deadline that it holds up" with scenarios {
+  notes = """
+    # Grant [0/3] [ordered] #work
+    1. [ ] Get the budget
+    2. [ ] Write the draft <2027-01-08>
+    3. [ ] Submit <2027-01-13>
+    # Home
+    - [ ] Water <2027-01-04 .+3d>
+    - [ ] Attic
+    - [x] Tax <2027-01-07>
+    """
+  expected = """
+    Overdue
+      6  Mon 2027-01-04  Water  (Home)
+
+    Wed 2027-01-06
+      Nothing due.
+
+    Thu 2027-01-07
+      Nothing due.
+
+    Fri 2027-01-08
+      2  Get the budget  (Grant [0/3])  #work
+           needed for line 3: Write the draft
+      3  Write the draft  (Grant [0/3])  #work
+           waits for line 2: Get the budget
+
+    Sat 2027-01-09
+      6  (again) Water  (Home)
+
+    Sun 2027-01-10
+      Nothing due.
+
+    Mon 2027-01-11
+      Nothing due.
+
+    Tue 2027-01-12
+      6  (again) Water  (Home)
+
+    Not shown: 1 later, 1 undated
+
+    """
+  expect_week(notes, "--today 2027-01-06", expected)
+}
+
+test "an overdue repeat is caught up today, with no rows for its past rounds" with scenarios {
+  notes = """
+    - [ ] Log <2027-01-03 +1d>
+    - [ ] Run <2027-01-02 ++2d>
+    - [ ] Pills <2027-01-06 .+1d>
+    """
+  expected = """
+    Overdue
+      2  Sat 2027-01-02  Run
+      1  Sun 2027-01-03  Log
+
+    Wed 2027-01-06
+      1  (again) Log
+      3  Pills
+
+    Thu 2027-01-07
+      1  (again) Log
+      3  (again) Pills
+
+    Fri 2027-01-08
+      1  (again) Log
+      2  (again) Run
+      3  (again) Pills
+
+    Not shown: 0 later, 0 undated
+
+    """
+  expect_week(notes, "--days 3 --today 2027-01-06", expected)
+}
+
+test "+ keeps the day that a short month gave it, and ++ doesn't" with scenarios {
+  notes = """
+    - [ ] Rent <2026-12-31 +1m>
+    - [ ] Card <2026-12-31 ++1m>
+    """
+  expected = """
+    Overdue
+      1  Thu 2026-12-31  Rent
+      2  Thu 2026-12-31  Card
+
+    Sun 2027-03-28
+      1  (again) Rent
+
+    Mon 2027-03-29
+      Nothing due.
+
+    Tue 2027-03-30
+      Nothing due.
+
+    Wed 2027-03-31
+      2  (again) Card
+
+    Not shown: 0 later, 0 undated
+
+    """
+  expect_week(notes, "--days 4 --today 2027-03-28", expected)
+}
+
+test "a repeat that's needed early moves on from its written date" with scenarios {
+  notes = """
+    - [ ] Party [/] <2027-01-07>
+      - [ ] Cake <2027-01-07>
+      - [ ] Sweep <2027-01-08 .+1d>
+    - [x] Move <2027-01-06>
+      - [ ] Return the van
+    """
+  expected = """
+    Wed 2027-01-06
+      Nothing due.
+
+    Thu 2027-01-07
+      1  Party [0/2]
+      2  Cake  (Party [0/2])
+      3  Sweep  (Party [0/2])
+           needed for line 1: Party [0/2]
+
+    Fri 2027-01-08
+      Nothing due.
+
+    Sat 2027-01-09
+      3  (again) Sweep  (Party [0/2])
+
+    Not shown: 0 later, 1 undated
+
+    """
+  warning = "agenda: progress is out of date on line 1. `agenda recount` updates it\n"
+  expect_week(notes, "--days 4 --today 2027-01-06", expected, warning)
+}
+
+test "the days stop at the end of the year 9999" with scenarios {
+  notes = """
+    - [ ] Log <9999-12-30 +1d>
+    """
+  expected = """
+    Thu 9999-12-30
+      1  Log
+
+    Fri 9999-12-31
+      1  (again) Log
+
+    Not shown: 0 later, 0 undated
+
+    """
+  expect_week(notes, "--today 9999-12-30", expected)
+}

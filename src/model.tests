@@ -6,6 +6,7 @@ import ./main
 table Level  | prefix: Str | underline: Str | rank: Int {
   heading    | "# "        | ""             | 0
   underlined | "\n"        | "===\n"        | 0
+  crowded    | ""          | "===\n"        | 0
   dashed     | "\n"        | "----\n"       | 1
   subheading | "### "      | ""             | 2
   item       | "- "        | ""             | 3
@@ -102,9 +103,20 @@ fn is_beneath(rows: [Row], at: Int, above: Int) -> Bool {
   at != above and chain(rows, at).has(above)
 }
 
+// A crowded heading comes right after any comment or code block, but needs a blank line after
+// prose.
+fn prefix(rows: [Row], at: Int) -> Text {
+  follows_prose = at > 0 and rows[at - 1].filler == :prose
+  if rows[at].level == :crowded and follows_prose { "\n" } else { rows[at].level.prefix }
+}
+
 fn line_of(rows: [Row], at: Int) -> Int {
-  earlier = rows[..at].map(row => "{row.level.prefix}\n{row.level.underline}{row.filler.text}\n")
-  1 + "{earlier.join("")}{rows[at].level.prefix}".count("\n")
+  var before = prefix(rows, at)
+  for earlier, row in rows[..at] {
+    before.add("{prefix(rows, earlier)}\n{row.level.underline}{row.filler.text}\n")
+  }
+
+  1 + before.count("\n")
 }
 
 // The row's brackets are words of its title, and not a count.
@@ -180,7 +192,7 @@ fn file_text(rows: [Row], counts: [Text], newline: Str, moved: (Int, Today)? = n
 
     marks = if at % 2 == 0 { "{count}{date}" } else { "{date}{count}" }
     order = if row.is_ordered { " [ordered]" } else { "" }
-    text.add("{row.level.prefix}{row.tick.text}{words(rows, at)} {marks}{order}{row.tag.text}\n")
+    text.add("{prefix(rows, at)}{row.tick.text}{words(rows, at)} {marks}{order}{row.tag.text}\n")
     text.add("{row.level.underline}{row.filler.text}\n")
   }
 

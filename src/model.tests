@@ -1,5 +1,7 @@
 // Compares the program with a slow, plain model of README.md, on generated outlines. The model
 // never parses: it writes each file from its rows, and uses none of the program's code.
+import time { Date }
+import zone
 import server/scenarios { CommandResult, read_file, run_command }
 import ./main
 
@@ -143,21 +145,22 @@ fn true_count(rows: [Row], at: Int) -> Text {
   }
 }
 
-// The first unfinished task that's in an earlier step of some ordered list.
-fn blocker(rows: [Row], at: Int) -> Int? {
-  mine = chain(rows, at)
-  for earlier in 0..at {
-    if rows[earlier].tick != :open { continue }
-    theirs = chain(rows, earlier)
-    for depth in 1..min(mine.size, theirs.size) {
-      list = mine[depth - 1]
-      if rows[list].is_ordered and theirs[depth - 1] == list and theirs[depth] != mine[depth] {
-        return earlier
-      }
+// The earlier row is an unfinished task, and the other is in a later step of some ordered list.
+fn holds_up(rows: [Row], earlier: Int, later: Int) -> Bool {
+  if earlier >= later or rows[earlier].tick != :open { return false }
+  (mine, theirs) = (chain(rows, later), chain(rows, earlier))
+  for depth in 1..min(mine.size, theirs.size) {
+    list = mine[depth - 1]
+    if rows[list].is_ordered and theirs[depth - 1] == list and theirs[depth] != mine[depth] {
+      return true
     }
   }
 
-  none
+  false
+}
+
+fn blocker(rows: [Row], at: Int) -> Int? {
+  indexes(rows).find_where(earlier => holds_up(rows, earlier, at))
 }
 
 // The count on each row: the true one, or else the one that the row starts with.
@@ -221,6 +224,10 @@ fn section_of(rows: [Row], at: Int, today: Today) -> Text {
   if due < today.date { "Overdue" } else if due == today.date { "Today" } else { "Upcoming" }
 }
 
+fn is_wanted(rows: [Row], at: Int, wanted: [Tag]) -> Bool {
+  rows[at].tick == :open and wanted.all(tag => tags(rows, at).contains(tag.text))
+}
+
 // The agenda, without its padding.
 fn agenda_text(rows: [Row], wanted: [Tag], today: Today) -> Text {
   var text = ""
@@ -229,8 +236,9 @@ fn agenda_text(rows: [Row], wanted: [Tag], today: Today) -> Text {
     for rank in 0..When.all.size {
       for at, row in rows {
         belongs = section == section_of(rows, at, today)
-        is_wanted = row.tick == :open and wanted.all(tag => tags(rows, at).contains(tag.text))
-        if belongs and is_wanted and row.when.rank == rank { members.add(agenda_row(rows, at)) }
+        if belongs and is_wanted(rows, at, wanted) and row.when.rank == rank {
+          members.add(task_row(rows, at, "{row.when.weekday} {row.when.date}{row.when.repeat}"))
+        }
       }
     }
 
@@ -240,13 +248,88 @@ fn agenda_text(rows: [Row], wanted: [Tag], today: Today) -> Text {
   if text.is_empty() { "Nothing to do." } else { text }
 }
 
-fn agenda_row(rows: [Row], at: Int) -> Text {
+fn task_row(rows: [Row], at: Int, before_title: Str) -> Text {
   path = chain(rows, at).filter(above => above != at).map(above => title(rows, above)).join(" > ")
   place = if path.is_empty() { "" } else { "({path})" }
-  date = "{rows[at].when.weekday} {rows[at].when.date}{rows[at].when.repeat}"
-  row = "{line_of(rows, at)} {date} {title(rows, at)} {place}{tags(rows, at)}\n"
+  row = "{line_of(rows, at)} {before_title} {title(rows, at)} {place}{tags(rows, at)}\n"
   earlier = blocker(rows, at) else return row
   "{row}waits for line {line_of(rows, earlier)}: {title(rows, earlier)}\n"
+}
+
+// The row whose written date is this one's day: its own if that's as early, or else the first.
+fn day_giver(rows: [Row], at: Int) -> Int? {
+  others = indexes(rows).filter(other => is_beneath(rows, at, other) or holds_up(rows, at, other))
+  dated =
+    ([at] + others).filter(other => rows[other].tick == :open and rows[other].when != :undated)
+  dated.min_by(other => rows[other].when.rank)
+}
+
+fn date_of(text: Str) -> Date { Date.parse(text) else panic("not a date") }
+
+fn days_after(date: Date, days: Int) -> Date { Date.from_day_number(date.day_number() + days) }
+
+// The date that a check-off on `today` gives a repeating task that's due on `due`.
+fn moved_to(when: When, due: Date, today: Date) -> Date {
+  match when {
+    :weekly => {
+      var next = days_after(due, 7)
+      while next <= today { next = days_after(next, 7) }
+      next
+    }
+    :floating => days_after(if days_after(today, 3) > due { today } else { due }, 3)
+    :monthly => due.plus_months(1) else panic("out of range")
+    :undated | :tuesday | :wednesday => panic("it doesn't repeat")
+  }
+}
+
+// The days on which a row comes round again, for someone who first checks it off on `start`.
+fn later_rounds(rows: [Row], at: Int, start: Date, last: Date) -> List<Date> {
+  when = rows[at].when
+  if when.repeat.is_empty() or blocker(rows, at) is not none { return [] }
+  var days = List<Date>(), due = moved_to(when, date_of(when.date), start)
+  for day in start.through(last) {
+    while due <= day {
+      if due == day { days.push(day) }
+      due = moved_to(when, due, day)
+    }
+  }
+
+  days
+}
+
+fn day_heading(day: Date) -> Text { zone.format("%a %Y-%m-%d", day.start_of_day()) }
+
+// The plan, without its padding.
+fn week_text(rows: [Row], wanted: [Tag], today: Date, days: Int) -> Text {
+  last = days_after(today, days - 1)
+  var listed = List<(Date, Text)>(), later = 0, undated = 0
+  for at in indexes(rows).filter(at => is_wanted(rows, at, wanted)) {
+    giver = day_giver(rows, at) else {
+      undated += 1
+      continue
+    }
+
+    day = date_of(rows[giver].when.date)
+    if day > last { later += 1 }
+    var row = task_row(rows, at, if day < today { day_heading(day) } else { "" })
+    if giver != at {
+      row.add("needed for line {line_of(rows, giver)}: {title(rows, giver)}\n")
+    }
+
+    listed.push((day, row))
+    for round in later_rounds(rows, at, if day < today { today } else { day }, last) {
+      listed.push((round, task_row(rows, at, "(again)")))
+    }
+  }
+
+  overdue = listed.filter(row => row.0 < today).sorted_by(row => row.0).map(row => row.1).join("")
+  var text = if overdue.is_empty() { "" } else { "Overdue\n{overdue}\n" }
+  for day in today.through(last) {
+    due = listed.filter(row => row.0 == day).map(row => row.1).join("")
+    text.add("{day_heading(day)}\n{if due.is_empty() { "Nothing due.\n" } else { due }}\n")
+  }
+
+  "{text}Not shown: {later} later, {undated} undated\n"
 }
 
 fn indexes(rows: [Row]) -> List<Int> { List.filled_by(rows.size, at => at) }
@@ -377,6 +460,24 @@ test "show matches the model" (rows: Rows, wanted: [Tag; 2], counts_are_true: Bo
         expect without_padding(shown.stdout) == without_padding(agenda_text(rows, named, today))
       }
     }
+  })
+}
+
+test "week matches the model" (rows: Rows, wanted: [Tag; 2], counts_are_true: Bool) with scenarios {
+  counts = counts_of(rows, counts_are_true)
+  with_file(file_text(rows, counts, "\n"), () => {
+    for today in Today.all {
+      for (size, days) in [(0, 1), (0, 60), (1, 17), (2, 26)] {
+        named = wanted[..size].filter(tag => tag != :untagged)
+        filter = named.map(tag => "--tag '{tag.text.trim()}'").join(" ")
+        shown = run_command("week plan.md --today {today.date} --days {days} {filter}")
+        expect (shown.exit_code, shown.stderr) == (0, warning(rows, counts) + date_warnings(rows))
+        expect without_padding(shown.stdout)
+          == without_padding(week_text(rows, named, date_of(today.date), days))
+      }
+    }
+
+    expect read_file("plan.md") == file_text(rows, counts, "\n")
   })
 }
 

@@ -1,6 +1,7 @@
 // These tests run the real `week` on a simulated machine.
 import server/scenarios { CommandResult, read_file, run_command }
 import ./main
+import ./repeat { Rule, Unit }
 
 fn with_notes(notes: Str, scene: fn()) {
   scenarios.run(main.main, autostart: false, files: [("plan.md", notes)], scene)
@@ -216,4 +217,56 @@ test "the days stop at the end of the year 9999" with scenarios {
 
     """
   expect_week(notes, "--today 9999-12-30", expected)
+}
+
+// The headings that a row is printed under, once for each time that it's there.
+fn headings_over(plan: Str, row: Str) -> List<Text> {
+  var found = List<Text>(), heading = ""
+  for line in plan.lines() {
+    if not line.starts_with(" ") { heading = line }
+    if line.contains(row) { found.push(heading) }
+  }
+
+  found
+}
+
+// Runs the real `done` on line 2, and returns the date that it gives, as in Wed 2027-01-06.
+fn check_off(today: Date) -> Text {
+  printed = run_command("done plan.md 2 --today {today}").stdout
+  printed.cut_text("Due again on ").1?.trim() else panic("the date didn't move")
+}
+
+fn date_in(heading: Str) -> Date { Date.parse(heading["Wed ".size..]) else panic("not a date") }
+
+type Offset = Int where -40 <= it <= 40
+type SmallCount = Int where 1 <= it <= 10
+
+// The plan takes in the end of January and a leap day. The task above may make the repeat's day
+// earlier than its own date.
+test "the (again) rows are on just the days that done gives, when the plan is followed" (
+  own: Offset,
+  above: Offset,
+  count: SmallCount,
+  unit: Unit,
+) with scenarios {
+  (today, last) = (date_in("Sat 2028-01-29"), date_in("Thu 2028-03-02"))
+  due = Date.from_day_number(today.day_number() + own)
+  needed = Date.from_day_number(today.day_number() + above)
+  repeat = "{each(Rule.all).sign}{count}{unit.letter}"
+  with_notes("- [ ] Party <{needed}>\n  - [ ] Sweep <{due} {repeat}>\n", () => {
+    plan = run_command("week plan.md --today {today} --days 34").stdout
+    again = headings_over(plan, "(again) Sweep")
+    first = headings_over(plan, "  Sweep")
+    expect first.size == if min(own, above) < 34 { 1 } else { 0 }
+
+    var moved_to = List<Text>()
+    for heading in first + again {
+      day = if heading == "Overdue" { today } else { date_in(heading) }
+      var next = check_off(day)
+      while date_in(next) < today { next = check_off(today) }
+      if date_in(next) <= last { moved_to.push(next) }
+    }
+
+    expect again == moved_to
+  })
 }

@@ -138,6 +138,9 @@ count, would break none of them.
   place. Unless it's waiting, it's in the section for its date.
 - **Repeats.** The next date is exactly the one that `+`, `++` or `.+` calls for, short months
   included. It's always later than the old one, and with `++` or `.+` it's after today.
+- **A task's day** in `week` is the earliest date of its own, the unfinished tasks above it and those
+  that it holds up. In a tie it's taken from the task itself, and then from the first in the file. It's
+  never later than the day of one of those tasks, and there's none only if they have no date.
 - **Names.** A number, with or without spaces around it, only ever picks the task on that line.
   Words, once their case and spacing are evened out, only pick a task whose title has them, and
   never if another task fits better, or another unfinished one fits as well.
@@ -148,7 +151,7 @@ count, would break none of them.
   marker, which entry is beneath which, and how titles, tags, `[ordered]` and repeats are read. Also
   that a changed file reads back as the same outline.
 - **Catching slips:** refusing a code block or a comment that's left open, and finding unread dates.
-- **The week:** each task's day, its later rounds, and that it has one row or is counted once.
+- **The week:** each task's later rounds, and that it has one row or is counted once.
 - **Finding a task:** that a name which fits is accepted, and evening out its case and spacing.
 - **What's printed:** the agenda's sorting and layout, the summaries with their old counts, the
   refusals, and the lines that a warning names.

@@ -141,6 +141,8 @@ count, would break none of them.
 - **A task's day** in `week` is the earliest date of its own, the unfinished tasks above it and those
   that it holds up. In a tie it's taken from the task itself, and then from the first in the file. It's
   never later than the day of one of those tasks, and there's none only if they have no date.
+- **Later rounds.** A repeat's later dates are exactly those that checking it off one round at a time
+  would give, however long it's been overdue.
 - **Names.** A number, with or without spaces around it, only ever picks the task on that line.
   Words, once their case and spacing are evened out, only pick a task whose title has them, and
   never if another task fits better, or another unfinished one fits as well.
@@ -151,7 +153,7 @@ count, would break none of them.
   marker, which entry is beneath which, and how titles, tags, `[ordered]` and repeats are read. Also
   that a changed file reads back as the same outline.
 - **Catching slips:** refusing a code block or a comment that's left open, and finding unread dates.
-- **The week:** each task's later rounds, and that it has one row or is counted once.
+- **The week:** that each task has one row or is counted once.
 - **Finding a task:** that a name which fits is accepted, and evening out its case and spacing.
 - **What's printed:** the agenda's sorting and layout, the summaries with their old counts, the
   refusals, and the lines that a warning names.

@@ -27,7 +27,7 @@ pub fn Repeat.label(self) -> Text { "{@rule.sign}{@count}{@unit.letter}" }
 
 // `date` is this many intervals after `start`. The lengths are written out again here, so that a
 // slip in the table of units can't change the claims too.
-spec fn Repeat.lands_on(self, start: Date, intervals: Int, date: Date) -> Bool {
+pub spec fn Repeat.lands_on(self, start: Date, intervals: Int, date: Date) -> Bool {
   days = time.epoch_day(date) - time.epoch_day(start)
   months = (date.year - start.year) * 12 + date.month - start.month
   keeps_day = date.day == min(start.day, time.month_length(date.year, date.month))

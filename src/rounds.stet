@@ -2,11 +2,45 @@
 import time { Date }
 import ./repeat { Repeat }
 
+part proofs/rounds
+
+// A task that's due on `date` comes to be due on `day`, if it's checked off one round at a time: on
+// `start` while its date is past, and after that on each of its dates.
+spec fn reaches(repeat: Repeat, date: Date?, start: Date, day: Date) -> Bool {
+  decreases if date is some(due) and due <= day { time.days_between(due, day) + 1 } else { 0 }
+
+  due = date else return false
+  if due >= day { return due == day }
+  reaches(repeat, repeat.next(due, if due < start { start } else { due }), start, day)
+}
+
+// The task moves to `day`, if it's first checked off on `start`, whatever its date is then.
+pub spec fn moves_to(repeat: Repeat, due: Date, start: Date, day: Date) -> Bool {
+  start <= day and reaches(repeat, repeat.next(due, start), start, day)
+}
+
 // Lists the dates up to `last` that a task moves to, if it's checked off on `start`, again that day
 // for as long as its date is past, and then on each of those dates.
 pub fn later(repeat: Repeat, due: Date, start: Date, last: Date) -> List<Date> {
+  claim every day: Date {
+    result.has(day) == (day <= last and moves_to(repeat, due, start, day))
+  }
+
+  claim every at in 1..result.size { result[at - 1] < result[at] }
+
   var dates = List<Date>(), next = caught_up(repeat, due, start)
   while next is some(date) and date <= last {
+    invariant if next is some(coming) {
+      start <= coming and every listed in dates { listed < coming }
+    }
+
+    invariant every listed in dates { start <= listed <= last }
+    invariant every at in 1..dates.size { dates[at - 1] < dates[at] }
+    invariant every day: Date {
+      moves_to(repeat, due, start, day)
+        == (dates.has(day) or (start <= day and reaches(repeat, next, start, day)))
+    }
+
     dates.push(date)
     next = repeat.next(date, date)
   }
@@ -16,11 +50,22 @@ pub fn later(repeat: Repeat, due: Date, start: Date, last: Date) -> List<Date> {
 
 // The task's date once it has been checked off today, and again for as long as that date is past.
 fn caught_up(repeat: Repeat, due: Date, today: Date) -> Date? {
+  claim if result is some(date) { today <= date }
+  claim every day: Date {
+    moves_to(repeat, due, today, day) == (today <= day and reaches(repeat, result, today, day))
+  }
+
   var date = try repeat.next(due, today)
   while date < today {
+    invariant date >= today or repeat.rule == :single_step
+    invariant every day: Date {
+      moves_to(repeat, due, today, day) == (today <= day and reaches(repeat, date, today, day))
+    }
+
     // Only `+` leaves a date in the past. Its rounds can be skipped, unless a short month among
     // them would change its day for good.
     rounds = if keeps_day(repeat, date) { max(repeat.intervals_between(date, today), 1) } else { 1 }
+    proof may_skip(repeat, date, today, rounds)
     date = try repeat.after(date, rounds)
   }
 
@@ -31,11 +76,25 @@ const common_year = 2027
 
 // No month that the repeat can reach from this date is ever too short for its day.
 fn keeps_day(repeat: Repeat, date: Date) -> Bool {
+  claim if result { always_fits(repeat, date) }
+
   if not repeat.unit.is_in_months or date.day <= 28 { return true }
   stride = repeat.count % 12 * repeat.unit.size
   for round in 0..12 {
+    invariant every earlier in 0..round {
+      date.day <= time.month_length(common_year, month_after(repeat, date, earlier))
+    }
+
     month = (date.month - 1 + round * stride) % 12 + 1
     if time.days_in_month(common_year, month) < date.day { return false }
+  }
+
+  prove every rounds: Int {
+    every later: Date {
+      if rounds >= 0 and repeat.lands_on(date, rounds, later) { later.day == date.day }
+    }
+  } by {
+    months_recur(repeat, date, rounds, later)
   }
 
   true

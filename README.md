@@ -143,6 +143,9 @@ count, would break none of them.
   never later than the day of one of those tasks, and there's none only if they have no date.
 - **Later rounds.** A repeat's later dates are exactly those that checking it off one round at a time
   would give, however long it's been overdue.
+- **The plan** has the days that were asked for, up to 9999-12-31. Each task on the agenda has one row
+  of its own, on its day, or else is counted once, as later or as undated. Its `(again)` rows are on
+  just the days of the plan that its later rounds fall on, one a day, and a waiting task has none.
 - **Names.** A number, with or without spaces around it, only ever picks the task on that line.
   Words, once their case and spacing are evened out, only pick a task whose title has them, and
   never if another task fits better, or another unfinished one fits as well.
@@ -153,19 +156,20 @@ count, would break none of them.
   marker, which entry is beneath which, and how titles, tags, `[ordered]` and repeats are read. Also
   that a changed file reads back as the same outline.
 - **Catching slips:** refusing a code block or a comment that's left open, and finding unread dates.
-- **The week:** that each task has one row or is counted once.
 - **Finding a task:** that a name which fits is accepted, and evening out its case and spacing.
-- **What's printed:** the agenda's sorting and layout, the summaries with their old counts, the
-  refusals, and the lines that a warning names.
-- **The command around the proved parts:** that the options reach them, that `show` recounts first,
-  that the warning is about the file as it now stands, and that the new text is what's saved.
+- **What's printed:** the sorting and layout of the agenda and the week, including that each row of
+  the plan is printed once under its day. Also the summaries with their old counts, the refusals, and
+  the lines that a warning names.
+- **The command around the proved parts:** that the options reach them, that `show` and `week` recount
+  first, that the warning is about the file as it now stands, and that the new text is what's saved.
   Simulated crashes and simultaneous runs test that the file is never half written and that no
   check-off is lost.
 
 On generated outlines, each command's file, messages and exit code are compared with a plain model's,
-apart from the agenda's padding. Jumbled markup is recounted, checked off and read back. Generated
+apart from the rows' padding. Jumbled markup is recounted, checked off and read back. Generated
 code blocks, comments, numbers, dates and lines of links are compared with the tasks, markers and
-warnings that they were written from.
+warnings that they were written from. Plans of generated repeats are followed with the real `done`,
+and `week` is run on 100,000 ordered steps and on 20,000 long-overdue repeats.
 
 ## What's checked as it runs
 The proofs don't rule out a panic. If two changes overlapped or cut a character in two, the command

@@ -135,13 +135,6 @@ fn pass_to_earlier_steps(notes: Outline, list: Size, edit found: List<Deadline?>
   for at in list + 1..end {
     invariant list < step <= at and step < end or at == list + 1 == step
     invariant every inner in list + 1..at { notes.entries[inner].end <= notes.entries[step].end }
-    invariant every task, due in found {
-      if task >= at {
-        due == (old found)[task]
-      } else if notes.entries[task].is_open() {
-        adds_later_steps(notes, list, task, (old found)[task], due)
-      }
-    }
 
     if notes.entries[at].end > notes.entries[step].end { step = at }
     found[at] = sooner(found[at], soonest[end - notes.entries[step].end])

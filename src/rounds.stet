@@ -35,7 +35,6 @@ pub fn later(repeat: Repeat, due: Date, start: Date, last: Date) -> List<Date> {
     }
 
     invariant every listed in dates { start <= listed <= last }
-    invariant every at in 1..dates.size { dates[at - 1] < dates[at] }
     invariant every day: Date {
       moves_to(repeat, due, start, day)
         == (dates.has(day) or (start <= day and reaches(repeat, next, start, day)))

@@ -102,7 +102,6 @@ pub fn plan(notes: Outline, items: [Item], today: Date, days: DayCount) -> Plan 
         == (row.item < at and row.day <= last_day and belongs(notes, items, deadlines, today, row))
     }
 
-    invariant every row in rows { row.item < at }
     invariant every next in 1..rows.size { precedes(rows[next - 1], rows[next]) }
     invariant rows.count(row => not row.is_again) + later + undated == at
 

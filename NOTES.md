@@ -61,6 +61,8 @@ None.
 - If `.+` wouldn't give a later date, because the task was done very early, the date moves on by one
   interval instead. So a second check-off on the same day adds another interval.
 - A repeat past the year 9999 is refused.
+- In `week`, a repeating task that's needed early is taken to be checked off on that earlier day, and
+  moves on from its written date. A later round never changes another task's day.
 
 ### Limits
 - A task in indented code is offered and counted, and one in a quote or after two bullets isn't. Front

@@ -1,12 +1,14 @@
 # Notes
 
 ## Open questions
-None.
+- Should `done --all` check off the steps that come after a repeating one in an ordered list? The
+  ticket asks for every task beneath, but the repeat stays open, and rule 2 forbids checking off a step
+  behind an unfinished one. Rule 2 is kept: the whole command is refused, unless it has `--final`.
 
 ## Rules that must always hold
 1. A progress count that the program writes or shows equals the boxes beneath it.
 2. In a list marked as ordered, I'm only offered the first unfinished step, and can't check off a
-   later one.
+   later one. `done --all` takes the steps in turn, so it can if it finishes the earlier ones too.
 3. Checking off a task changes only its mark, its date and the counts that include it.
 4. A repeating date only ever moves forward.
 5. Every unfinished task is on my agenda exactly once, with its own tags and those above it.
@@ -19,6 +21,9 @@ None.
     `(again)`, or is counted once under `Not shown`.
 11. The `(again)` rows are on exactly the days of the plan that `done` would move the task to, if I
     followed it.
+12. `done --all` never checks off a task other than the one that I named and those beneath it.
+13. It's all or nothing: either each of those that's unfinished is checked off exactly once, or my file
+    is unchanged.
 
 ## Other rules
 - The notation is Markdown, with the additions in README.md. A list is ordered only if its parent says
@@ -45,11 +50,16 @@ None.
   an item with no box beneath it, `[/]` and `[%]` are words too.
 - A backtick or a square bracket after a backslash is plain text.
 - A count leaves out its own line's box. A percentage is rounded down, and is 0 if there are no boxes.
-- `done` sets the counts above its task. It leaves a wrong count elsewhere, and warns of it. `recount`
-  sets them all, and the agenda always shows the true ones.
+- `done` sets the counts above each task that it checks off. It leaves a wrong count elsewhere, even
+  beneath the task that `--all` names, and warns of it. `recount` sets them all, and the agenda always
+  shows the true ones.
 - A repeating task stays open until `done --final`. Until then it isn't counted as done, and in an
   ordered list it holds up the later steps. Its checked subtasks aren't reset for the next round.
-- A task and its subtasks are offered together, and checking off one never checks off another.
+- A task and its subtasks are offered together, and without `--all`, checking off one never checks off
+  another.
+- The summary of `done` has the tasks as they were, each with any `Due again`, then the changed counts,
+  then the tasks that no longer wait. Each part is in the order of the file.
+- If several tasks would make `done --all` refuse, it names the first in the file.
 - `[ordered]` orders only the direct children. A waiting task is listed under Waiting even if it's
   overdue, and names an earlier task that can be done now.
 - Each section is sorted by date and then by line, with undated tasks last. Upcoming has no cutoff.

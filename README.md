@@ -35,7 +35,8 @@ Build it with `stet build -o agenda`, and try it on a copy of [example.md](examp
 - `show FILE` prints the agenda. `--tag TAG` keeps the tasks with that tag, and may be repeated.
 - `week FILE` plans seven days from today, or `--days N` from 1 to 366. It takes `--tag` too.
 - `done FILE TASK` checks off a task, named by its line number or a part of its title. A repeating
-  task gets its next date and stays open, unless you add `--final`.
+  task gets its next date and stays open, unless you add `--final`. `--all` checks off every
+  unfinished task beneath it too.
 - `recount FILE` sets every progress count, after you've edited the file by hand.
 
 Each `Recounted` line ends with all of that line's old counts, so that you can put back numbers that
@@ -45,6 +46,14 @@ printed after the save, so a kill or a disk error just then can lose it.
 Today is the local date, or `--today DATE`. The exit code is 1 for a mistake in the notes or a task
 that can't be checked off, and the file is then unchanged. It's 2 for a wrong command line, or if
 reading or writing fails, and 3 if a change was saved but its summary couldn't be printed.
+
+## Checking off a task with everything under it
+`done FILE TASK --all` checks off the task and each unfinished one beneath it, at any depth, once and in
+one save. Each repeating one gets its next date, or with `--final` they all get an `x`. If any of them is
+refused, none is checked off.
+
+The steps of an ordered list are taken in turn. A repeating step stays open and holds up the later ones,
+so if one of those is unfinished, the command is refused unless you add `--final`.
 
 ## Planning the week
     $ ./agenda week example.md --today 2027-01-08 --days 4

@@ -87,42 +87,59 @@ pub fn find_task(notes: Outline, name: Str) -> Size {
   open.first() else matches.first() else fail Problem.no_match(name)
 }
 
-// Moves the task's date if it repeats, and otherwise checks its box. `is_final` ends a repeat.
-pub fn check_off(edit notes: Outline, task: Size, today: Date, is_final: Bool) {
+pub data Options {
+  today: Date,
+  is_final: Bool = false,  // A repeating task gets an x too, and keeps its date.
+  is_all: Bool = false,    // The unfinished tasks beneath the named one are checked off with it.
+}
+
+// Returns the outline with the task checked off, or with `is_all`, all that's unfinished in it.
+// Each of those gets its next date if it repeats, and otherwise an x.
+pub fn check_off(notes: Outline, task: Size, options: Options) -> Outline {
   require task < notes.entries.size
-  spec was = (old notes).entries[task]
-  spec repeats = was.due?.repeat is not none and not is_final
-
-  claim succeeds == is_allowed(old notes, task, today, is_final)
-  claim if fails { notes == old notes }
-
-  claim if succeeds {
-    outline.only_counts_above_follow((old notes).entries, notes.entries, task)
-      and if repeats {
-        only_date_advances(was, notes.entries[task])
-          and notes.entries[task].due?.date == new_date(old notes, task, today, is_final)
-      } else {
-        only_box_is_checked(was, notes.entries[task])
-      }
-  }
+  claim succeeds == is_allowed(notes, task, options)
+  claim if succeeds { is_checked_off(notes, result, task, options) }
 
   // No count anywhere in the file goes from right to wrong.
-  claim every at in 0..notes.entries.size {
-    if counts_are_true((old notes).entries, at) { counts_are_true(notes.entries, at) }
+  claim if succeeds {
+    every at in 0..notes.entries.size {
+      if counts_are_true(notes.entries, at) { counts_are_true(result.entries, at) }
+    }
   }
 
-  entry = notes.entries[task]
-  if not entry.is_open() { fail Problem.already_done(entry.mention()) }
-  if ordering.waits(notes)[task] is some(wait) {
-    fail Problem.waiting(entry.mention(), notes.entries[wait.task].mention())
+  named = notes.entries[task]
+  if not named.is_open() { fail Problem.already_done(named.mention()) }
+  end = if options.is_all { named.end } else { task + 1 }
+
+  // The boxes come first, since a step doesn't wait for those that are finished along with it.
+  var after = copy notes
+  for at in task..end {
+    entry = notes.entries[at]
+    if entry.is_open() and not repeats(entry, options) { after.tick(at) }
   }
 
-  if entry.due?.repeat is none or is_final {
-    notes.tick(task)
-  } else {
-    next = next_date(entry, today) else fail Problem.past_last_date(entry.mention())
-    notes.move_date(task, next)
+  waits = ordering.waits(after)
+  for at in task..end {
+    entry = notes.entries[at]
+    if not entry.is_open() { continue }
+    if waits[at] is some(wait) {
+      earlier = notes.entries[wait.task].mention()
+      if at == task { fail Problem.waiting(entry.mention(), earlier) }
+      fail Problem.behind_repeat(entry.mention(), earlier)
+    }
+
+    if repeats(entry, options) {
+      next = next_date(entry, options.today) else fail Problem.past_last_date(entry.mention())
+      after.move_date(at, next)
+    }
   }
+
+  after.recount_above_changes(notes)
+  after
+}
+
+fn repeats(entry: Entry, options: Options) -> Bool {
+  entry.due?.repeat is not none and not options.is_final
 }
 
 fn next_date(entry: Entry, today: Date) -> Date? {
@@ -130,21 +147,76 @@ fn next_date(entry: Entry, today: Date) -> Date? {
   (try due.repeat).next(due.date, today)
 }
 
-// Only a task that's offered can be checked off. The one other reason to refuse is a repeat that
-// has no next date.
-pub spec fn is_allowed(notes: Outline, task: Int, today: Date, is_final: Bool) -> Bool {
+// The entry at `at` is one of the tasks to check off, when `task` is named.
+pub spec fn is_chosen(notes: Outline, task: Int, options: Options, at: Int) -> Bool {
+  entry = notes.entries.get(at) else return false
+  entry.is_open() and (at == task or (options.is_all and outline.is_above(notes.entries, task, at)))
+}
+
+pub spec fn gets_x(notes: Outline, task: Int, options: Options, at: Int) -> Bool {
+  entry = notes.entries.get(at) else return false
+  is_chosen(notes, task, options, at) and (entry.due?.repeat is none or options.is_final)
+}
+
+pub spec fn is_above_chosen(notes: Outline, task: Int, options: Options, at: Int) -> Bool {
+  any below in 0..notes.entries.size {
+    outline.is_above(notes.entries, at, below) and is_chosen(notes, task, options, below)
+  }
+}
+
+// Whatever holds up this entry is finished by the same check-off.
+spec fn gets_its_turn(notes: Outline, task: Int, options: Options, at: Int) -> Bool {
+  every list in 0..notes.entries.size {
+    every earlier in 0..at {
+      if ordering.holds_up(notes, list, earlier, at) { gets_x(notes, task, options, earlier) }
+    }
+  }
+}
+
+// Only a task that's offered can be named. The other reasons to refuse are a subtask that would
+// still be waiting, and a repeat that has no next date.
+pub spec fn is_allowed(notes: Outline, task: Int, options: Options) -> Bool {
   entry = notes.entries.get(task) else return false
-  repeats = entry.due?.repeat is not none and not is_final
-  is_offered = entry.is_open() and ordering.is_free(notes, task)
-  is_offered and (not repeats or new_date(notes, task, today, is_final) is not none)
+  entry.is_open() and ordering.is_free(notes, task) and every at in 0..notes.entries.size {
+    if is_chosen(notes, task, options, at) {
+      gets_its_turn(notes, task, options, at)
+        and (gets_x(notes, task, options, at) or new_date(notes, at, options) is not none)
+    }
+  }
 }
 
 // The date that a check-off gives the task, or none if it checks the task's box instead.
-pub spec fn new_date(notes: Outline, task: Int, today: Date, is_final: Bool) -> Date? {
+pub spec fn new_date(notes: Outline, task: Int, options: Options) -> Date? {
   entry = try notes.entries.get(task)
   due = try entry.due
   repeat = try due.repeat
-  if is_final { none } else { repeat.next(due.date, today) }
+  if options.is_final { none } else { repeat.next(due.date, options.today) }
+}
+
+// `entry` is the one at `at`, checked off once if it's chosen, and otherwise as it was.
+pub spec fn is_marked(notes: Outline, task: Int, options: Options, at: Int, entry: Entry) -> Bool {
+  was = notes.entries.get(at) else return false
+  if gets_x(notes, task, options, at) {
+    only_box_is_checked(was, entry)
+  } else if is_chosen(notes, task, options, at) {
+    only_date_advances(was, entry) and entry.due?.date == new_date(notes, at, options)
+  } else {
+    entry == was
+  }
+}
+
+// Each chosen task is checked off once, the counts above them are true, and all else is as it was.
+pub spec fn is_checked_off(before: Outline, after: Outline, task: Int, options: Options) -> Bool {
+  after.entries.size == before.entries.size and every at, entry in after.entries {
+    marked = Entry { ..entry, counts: before.entries[at].counts }
+    is_marked(before, task, options, at, marked)
+      and outline.counts_follow(
+        marked,
+        after.entries,
+        at,
+        is_above_chosen(before, task, options, at),
+      )
+  }
 }
 
 pub spec fn only_box_is_checked(before: Entry, after: Entry) -> Bool {

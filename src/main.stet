@@ -6,6 +6,7 @@ import time { Date }
 import unicode
 import zone
 import ./agenda
+import ./checkoff
 import ./outline { Outline }
 import ./parse
 import ./problem { Problem }
@@ -36,6 +37,7 @@ data WeekOptions {
 }
 
 data DoneOptions {
+  all: Bool,     // also check off every unfinished task beneath it
   final: Bool,   // check a repeating task's box, and leave its date
   today: Date?,  // the day it was done, in place of the local date
 }
@@ -87,7 +89,8 @@ fn show_week(path: Path, options: WeekOptions) {
 
 fn done(path: Path, name: Str, options: DoneOptions) {
   today = today_or_local(options.today)
-  change_notes(path, source => revision.check_off(source, name, today, options.final))
+  how = checkoff.Options { today, is_final: options.final, is_all: options.all }
+  change_notes(path, source => revision.check_off(source, name, how))
 }
 
 // Saves what `revise` makes of the file, and then prints its summary. Other runs wait meanwhile,

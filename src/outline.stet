@@ -28,6 +28,9 @@ pub fn Entry.is_open(self) -> Bool { @mark is some(mark) and not mark.is_checked
 
 pub fn Entry.is_checked(self) -> Bool { @mark is some(mark) and mark.is_checked }
 
+// Its box or its date isn't what it was.
+pub fn Entry.has_moved_on(self, was: Entry) -> Bool { @mark != was.mark or @due != was.due }
+
 pub fn Entry.title_with_counts(self) -> Text {
   var text = copy @title
   for count in @counts {
@@ -165,48 +168,48 @@ pub fn Outline.recount(edit self) {
   for at in reverse 0..@entries.size { @recount_entry(at) }
 }
 
-// The counts above the task are true, and every other entry but the task is as it was.
-pub spec fn only_counts_above_follow(before: [Entry], after: [Entry], task: Int) -> Bool {
-  after.size == before.size and every at, entry in after {
-    if at < task < before[at].end {
-      counts_are_true(after, at) and same_but_for_counts(before[at], entry)
-    } else {
-      at == task or entry == before[at]
-    }
-  }
-}
-
-// Checks a task's box, and brings the counts that include it up to date.
+// Checks a task's box. `recount_above_changes` then sets the counts that include it.
 pub fn Outline.tick(edit self, task: Size) {
   require task < @entries.size and @entries[task].is_open()
 
   if edit @entries[task].mark is some(mark) { mark.is_checked = true }
-  @recount_above(task)
 }
 
-// Gives a task a new date. Its box stays as it is, but the counts that include it are still set.
+// Gives a task a new date. Its box stays as it is.
 pub fn Outline.move_date(edit self, task: Size, date: Date) {
   require task < @entries.size and @entries[task].due is not none
 
   if edit @entries[task].due is some(due) { due.date = date }
-  @recount_above(task)
 }
 
-fn Outline.recount_above(edit self, task: Size) {
-  require task < @entries.size
-  claim only_counts_above_follow(old @entries, @entries, task)
-  claim @entries[task] == (old @entries)[task]
+// The entry's counts have been made true if `is_set`, and nothing else about it has changed.
+pub spec fn counts_follow(was: Entry, after: [Entry], at: Int, is_set: Bool) -> Bool {
+  entry = after.get(at) else return false
+  if is_set {
+    counts_are_true(after, at) and same_but_for_counts(was, entry)
+  } else {
+    entry == was
+  }
+}
 
-  for at in reverse 0..task {
-    invariant every other, entry in @entries {
-      if at <= other < task < (old @entries)[other].end {
-        counts_are_true(@entries, other) and same_but_for_counts((old @entries)[other], entry)
-      } else {
-        entry == (old @entries)[other]
-      }
-    }
+spec fn is_above_change(before: [Entry], after: [Entry], at: Int) -> Bool {
+  before.size == after.size and any below in 0..after.size {
+    is_above(after, at, below) and after[below].has_moved_on(before[below])
+  }
+}
 
-    if task < @entries[at].end { @recount_entry(at) }
+// Sets the counts above each task whose box or date isn't as it was `before`, and no others.
+pub fn Outline.recount_above_changes(edit self, before: Outline) {
+  require before.entries.size == @entries.size
+  claim @entries.size == old @entries.size
+  claim every at, was in old @entries {
+    counts_follow(was, @entries, at, is_above_change(before.entries, old @entries, at))
+  }
+
+  var next_change = @entries.size
+  for at in reverse 0..@entries.size {
+    if next_change < @entries[at].end { @recount_entry(at) }
+    if @entries[at].has_moved_on(before.entries[at]) { next_change = at }
   }
 }
 

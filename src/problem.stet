@@ -13,6 +13,7 @@ pub type Problem =
   | several_matches(tasks: List<Text>)
   | already_done(task: Text)
   | waiting(task: Text, earlier: Text)
+  | behind_repeat(task: Text, earlier: Text)
   | past_last_date(task: Text)
 
 pub fn Problem.message(self) -> Text {
@@ -30,6 +31,8 @@ pub fn Problem.message(self) -> Text {
     :several_matches(tasks) => "several tasks match, so give a line number\n  " + tasks.join("\n  ")
     :already_done(task) => "{task} is already checked off"
     :waiting(task, earlier) => "{task} waits for {earlier}"
+    :behind_repeat(task, earlier) =>
+      "{task} waits for {earlier}, which repeats. --final finishes it"
     :past_last_date(task) => "{task} can't repeat after the year 9999. --final finishes it"
   }
 }

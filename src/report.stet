@@ -124,12 +124,15 @@ fn describe(notes: Outline, item: Item) -> Text {
   printf.replace_control_chars(text)
 }
 
-// Says what checking off a task has done, and which tasks no longer wait.
-pub fn format_check_off(before: Outline, after: Outline, task: Size) -> Text {
-  entry = after.entries[task]
-  var output = "Checked off {entry.mention()}\n"
-  if entry.is_open() and entry.due is some(due) {
-    output.add("Due again on {format_date(due.date)}\n")
+// Says what a check-off has done, and which tasks no longer wait.
+pub fn format_check_off(before: Outline, after: Outline) -> Text {
+  var output = ""
+  for at, entry in after.entries {
+    if not entry.has_moved_on(before.entries[at]) { continue }
+    output.add("Checked off {before.entries[at].mention()}\n")
+    if entry.is_open() and entry.due is some(due) {
+      output.add("Due again on {format_date(due.date)}\n")
+    }
   }
 
   output.add(format_new_counts(before, after))

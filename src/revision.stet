@@ -1,6 +1,6 @@
 // What `done` and `recount` make of a file. The claims here are about its bytes.
-import time { Date }
-import ./checkoff
+import time
+import ./checkoff { Options }
 import ./outline { Entry, Outline }
 import ./parse
 import ./progress
@@ -41,19 +41,37 @@ spec fn is_recount(notes: Outline, patch: Patch) -> Bool {
   any at in 0..notes.entries.size { corrects_count(notes, at, 0, patch) }
 }
 
-// The patch is the task's x, or its new date if it has one, or a count that includes the task.
-spec fn is_check_off(notes: Outline, task: Int, new_date: Date?, patch: Patch) -> Bool {
-  entry = notes.entries.get(task) else return false
-  is_own = if new_date is some(date) {
+// How many of the tasks from `first` up to `end` get an x.
+spec fn new_ticks(notes: Outline, task: Int, options: Options, first: Int, end: Int) -> Int {
+  decreases end - first
+
+  if end <= first { return 0 }
+  last = if checkoff.gets_x(notes, task, options, end - 1) { 1 } else { 0 }
+  new_ticks(notes, task, options, first, end - 1) + last
+}
+
+// The patch is this entry's x or new date if it's a chosen task, or its count if that includes one.
+spec fn is_check_off_at(
+  notes: Outline,
+  task: Int,
+  options: Options,
+  at: Int,
+  patch: Patch,
+) -> Bool {
+  entry = notes.entries.get(at) else return false
+  is_own = if checkoff.new_date(notes, at, options) is some(date) {
     entry.due is some(due) and patch.puts(time.date_text(date), due.at, due.at + 10)
   } else {
     entry.mark is some(mark) and patch.puts("x", mark.at, mark.at + 1)
   }
 
-  newly_checked = if new_date is none { 1 } else { 0 }
-  is_own or any at in 0..task {
-    outline.is_above(notes.entries, at, task) and corrects_count(notes, at, newly_checked, patch)
-  }
+  is_count = corrects_count(notes, at, new_ticks(notes, task, options, at + 1, entry.end), patch)
+  (is_own and checkoff.is_chosen(notes, task, options, at))
+    or (is_count and checkoff.is_above_chosen(notes, task, options, at))
+}
+
+spec fn is_check_off(notes: Outline, task: Int, options: Options, patch: Patch) -> Bool {
+  any at in 0..notes.entries.size { is_check_off_at(notes, task, options, at, patch) }
 }
 
 pub fn recount(source: Str) -> Revision {
@@ -72,25 +90,23 @@ pub fn recount(source: Str) -> Revision {
   Revision { text: rewrite.apply(source, patches), notes: after, summary }
 }
 
-pub fn check_off(source: Str, name: Str, today: Date, is_final: Bool) -> Revision {
+pub fn check_off(source: Str, name: Str, options: Options) -> Revision {
   claim if succeeds {
     parse.read(source) returns notes and checkoff.find_task(notes, name) returns _
   }
 
   claim if parse.read(source) returns notes and checkoff.find_task(notes, name) returns task {
-    date = checkoff.new_date(notes, task, today, is_final)
-    succeeds == checkoff.is_allowed(notes, task, today, is_final)
+    succeeds == checkoff.is_allowed(notes, task, options)
       and if succeeds {
-        differs_by(source, result.text, patch => is_check_off(notes, task, date, patch))
+        differs_by(source, result.text, patch => is_check_off(notes, task, options, patch))
       }
   }
 
   before = parse.read(source)
   task = checkoff.find_task(before, name)
-  var after = copy before
-  checkoff.check_off(edit after, task, today, is_final)
+  after = checkoff.check_off(before, task, options)
   patches = rewrite.changes(before, after)
-  proof changes_are_check_off(before, after, task, checkoff.new_date(before, task, today, is_final))
-  summary = report.format_check_off(before, after, task)
+  proof changes_are_check_off(before, after, task, options)
+  summary = report.format_check_off(before, after)
   Revision { text: rewrite.apply(source, patches), notes: after, summary }
 }

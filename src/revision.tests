@@ -23,7 +23,10 @@ fn jumble(opening: Opening, picks: [u8]) -> Text {
 }
 
 fn check_off_line(source: Str, line: Int, is_final: Bool = false) -> Revision {
-  check_off(source, "{line}", Date { year: 2027, month: 1, day: 6 }, is_final)
+  check_off(source, "{line}", Options {
+    today: time.Date { year: 2027, month: 1, day: 6 },
+    is_final,
+  })
 }
 
 // Drops the numbers from whatever looks like a count, without asking the parser.

@@ -57,29 +57,9 @@ proof fn changes_are_recount(before: Outline, after: Outline) {
   }
 }
 
-proof fn changes_are_check_off(before: Outline, after: Outline, task: Int, new_date: Date?) {
-  require 0 <= task < before.entries.size and before.entries[task].is_open()
-  require outline.only_counts_above_follow(before.entries, after.entries, task)
-  require if new_date is none {
-    checkoff.only_box_is_checked(before.entries[task], after.entries[task])
-  } else {
-    checkoff.only_date_advances(before.entries[task], after.entries[task])
-      and after.entries[task].due?.date == new_date
-  }
-
+proof fn changes_are_check_off(before: Outline, after: Outline, task: Int, options: Options) {
+  require checkoff.is_checked_off(before, after, task, options)
   claim every patch: Patch {
-    rewrite.is_any_change(before, after, patch) == is_check_off(before, task, new_date, patch)
-  }
-
-  (ticked, newly_checked) = if new_date is none { (task, 1) } else { (-1, 0) }
-  prove every at, entry in after.entries {
-    if outline.is_above(before.entries, at, task) {
-      every patch: Patch {
-        rewrite.is_change(before.entries[at], entry, patch)
-          == corrects_count(before, at, newly_checked, patch)
-      }
-    }
-  } by {
-    changes_correct_counts(before, after, at, ticked)
+    rewrite.is_any_change(before, after, patch) == is_check_off(before, task, options, patch)
   }
 }

@@ -573,6 +573,19 @@ test "done --all leaves a wrong count that includes none of its tasks" with scen
   })
 }
 
+const packing_notes = "# [0/3]\n- [ ] Pack [0/2]\n  - [ ] Boots\n  - [ ] Water <2027-01-06 +1d>\n"
+const pack_all = "done plan.md pack --all --today 2027-01-06"
+
+test "done --all and another command at once act as if one ran after the other" with scenarios {
+  other = each(pack_all, "done plan.md boots", "done plan.md water --today 2027-01-06")
+  with_notes(packing_notes, () => check_concurrent(pack_all, other))
+}
+
+test "after a kill, a power cut or a disk error, done --all has done all or nothing"
+    with scenarios {
+  with_notes(packing_notes, () => check_all_or_nothing(pack_all))
+}
+
 test "done --help mentions --all" with scenarios {
   with_notes("", () => {
     expect run_command("done --help").stdout.contains("  --all  ")

@@ -176,12 +176,12 @@ fn words(rows: [Row], at: Int) -> Text {
   if rows[at].words == :numbered { "{rows[at].words.text}{at}" } else { rows[at].words.text }
 }
 
-// Writes the file. `moved` is a row whose date has moved on, and the day on which it did.
-fn file_text(rows: [Row], counts: [Text], newline: Str, moved: (Int, Today)? = none) -> Text {
+// Writes the file. `moved` has each row whose date has moved on, and the day on which it did.
+fn file_text(rows: [Row], counts: [Text], newline: Str, moved: [(Int, Today)] = []) -> Text {
   var text = ""
   for at, row in rows {
     count = counts[at]
-    day = if moved is some((task, today)) and task == at {
+    day = if moved.first_where(each_row => each_row.0 == at) is some((_, today)) {
       next_date(row.when, today)["Mon ".size..]
     } else {
       row.when.date
@@ -378,7 +378,8 @@ fn Setup.refusal(self, message: Str) -> Outcome {
   Outcome { printed: CommandResult { exit_code: 1, stderr: "agenda: {message}\n" }, file: @file() }
 }
 
-fn Setup.done_by_row(self, at: Int) -> Outcome {
+// With `is_all`, it goes on through the unfinished rows beneath, as if by one `done` after another.
+fn Setup.done_by_row(self, at: Int, is_all: Bool) -> Outcome {
   if @rows[at].tick == :no_box {
     return @refusal("there's no task on line {line_of(@rows, at)}")
   }
@@ -389,17 +390,29 @@ fn Setup.done_by_row(self, at: Int) -> Outcome {
     return @refusal("{task} waits for {mention(@rows, @counts(), earlier)}")
   }
 
-  var rows = copy @rows, counts = @counts(), stdout = "Checked off {task}\n"
-  var moved: (Int, Today)? = none
-  if rows[at].when.repeat.is_empty() or @is_final {
-    rows[at].tick = :checked
-  } else {
-    moved = (at, @today)
-    stdout.add("Due again on {next_date(rows[at].when, @today)}\n")
-  }
+  var rows = copy @rows, counts = @counts(), stdout = "", moved = List<(Int, Today)>()
+  for next, row in @rows {
+    if row.tick != :open or not (next == at or (is_all and is_beneath(@rows, next, at))) {
+      continue
+    }
 
-  for above in chain(rows, at) {
-    if above != at { counts[above] = true_count(rows, above) }
+    name = mention(@rows, @counts(), next)
+    if blocker(rows, next) is some(earlier) {
+      step = mention(@rows, @counts(), earlier)
+      return @refusal("{name} waits for {step}, which repeats. --final finishes it")
+    }
+
+    stdout.add("Checked off {name}\n")
+    if row.when.repeat.is_empty() or @is_final {
+      rows[next].tick = :checked
+    } else {
+      moved.push((next, @today))
+      stdout.add("Due again on {next_date(row.when, @today)}\n")
+    }
+
+    for above in chain(rows, next) {
+      if above != next { counts[above] = true_count(rows, above) }
+    }
   }
 
   stdout.add(recounted_lines(rows, @counts(), counts))
@@ -420,23 +433,24 @@ fn searched_title(rows: [Row], at: Int) -> Text {
 }
 
 // `name` is in lower case, with single spaces.
-fn Setup.done_by_name(self, typed: Str, name: Str) -> Outcome {
+fn Setup.done_by_name(self, typed: Str, name: Str, is_all: Bool) -> Outcome {
   tasks = indexes(@rows).filter(at => @rows[at].tick != :no_box)
   whole = tasks.filter(at => searched_title(@rows, at) == name)
   partial = tasks.filter(at => searched_title(@rows, at).contains(name))
   matches = if whole.is_empty() { partial } else { whole }
   if matches.is_empty() { return @refusal("no task matches \"{typed}\"") }
   open = matches.filter(at => @rows[at].tick == :open)
-  if open.size <= 1 { return @done_by_row(open.first() else matches[0]) }
+  if open.size <= 1 { return @done_by_row(open.first() else matches[0], is_all) }
   choices = open.map(at => "\n  {mention(@rows, @counts(), at)}").join("")
   @refusal("several tasks match, so give a line number{choices}")
 }
 
 // Runs the real `done` on a fresh copy of the file.
-fn Setup.run_done(self, task: Str) -> Outcome {
+fn Setup.run_done(self, task: Str, is_all: Bool) -> Outcome {
   scenarios.write_file("plan.md", @file())
   final = if @is_final { "--final" } else { "" }
-  printed = run_command("done plan.md '{task}' --today {@today.date} {final}")
+  all = if is_all { "--all" } else { "" }
+  printed = run_command("done plan.md '{task}' --today {@today.date} {final} {all}")
   Outcome { printed, file: read_file("plan.md") }
 }
 
@@ -496,7 +510,9 @@ test "recount matches the model" (rows: Rows, is_crlf: Bool) with scenarios {
 test "done matches the model, for every row" (setup: Setup) with scenarios {
   with_file("", () => {
     for at in indexes(setup.rows) {
-      expect setup.run_done("{line_of(setup.rows, at)}") == setup.done_by_row(at)
+      for is_all in [false, true] {
+        expect setup.run_done("{line_of(setup.rows, at)}", is_all) == setup.done_by_row(at, is_all)
+      }
     }
   })
 }
@@ -514,7 +530,9 @@ const names = [
 test "done finds a task by name as the model does" (setup: Setup) with scenarios {
   with_file("", () => {
     for (typed, name) in names {
-      expect setup.run_done(typed) == setup.done_by_name(typed, name)
+      for is_all in [false, true] {
+        expect setup.run_done(typed, is_all) == setup.done_by_name(typed, name, is_all)
+      }
     }
   })
 }

@@ -22,11 +22,14 @@ fn jumble(opening: Opening, picks: [u8]) -> Text {
   opening.text + picks.map(pick => fragments[Int(pick) % fragments.size]).join("")
 }
 
-fn check_off_line(source: Str, line: Int, is_final: Bool = false) -> Revision {
-  check_off(source, "{line}", Options {
-    today: time.Date { year: 2027, month: 1, day: 6 },
-    is_final,
-  })
+fn check_off_line(
+  source: Str,
+  line: Int,
+  is_final: Bool = false,
+  is_all: Bool = false,
+) -> Revision {
+  today = time.Date { year: 2027, month: 1, day: 6 }
+  check_off(source, "{line}", Options { today, is_final, is_all })
 }
 
 // Drops the numbers from whatever looks like a count, without asking the parser.
@@ -122,6 +125,42 @@ test "in any jumble of markup, a check-off changes only its box or date and the 
 
     above = notes.ancestors()[task].map(at => notes.entries[at].line)
     expect_same_but_for_counts(lines.join("\n"), source, above)
+    expect_lost_counts_shown(source, revised)
+    expect without_offsets(parse.read(revised.text)) == without_offsets(revised.notes)
+  }
+}
+
+// Checks off the unfinished tasks among these entries, with one `done` for each.
+fn one_at_a_time(source: Str, entries: [Entry], is_final: Bool) -> Text {
+  var text = copy source
+  for entry in entries {
+    if entry.is_open() { text = check_off_line(text, entry.line, is_final).text }
+  }
+
+  text
+}
+
+test "in any jumble of markup, --all writes what one done after another would" (
+  opening: Opening,
+  picks: FewPicks,
+  is_final: Bool,
+) {
+  source = jumble(opening, picks)
+  notes = parse.read(source) catch Problem(_) { return }
+  for task, entry in notes.entries {
+    if not entry.is_open() { continue }
+    expected = one_at_a_time(
+      source,
+      notes.entries[task..entry.end],
+      is_final,
+    ) catch :waiting(_, _) {
+      expect check_off_line(source, entry.line, is_final, is_all: true) fails Problem.waiting(_, _)
+        | Problem.behind_repeat(_, _)
+      continue
+    }
+
+    revised = check_off_line(source, entry.line, is_final, is_all: true)
+    expect revised.text == expected
     expect_lost_counts_shown(source, revised)
     expect without_offsets(parse.read(revised.text)) == without_offsets(revised.notes)
   }

@@ -5,6 +5,8 @@ import ./ordering
 import ./outline { Due, Entry, Outline, counts_are_true }
 import ./problem { Problem }
 
+part proofs/checkoff
+
 spec fn is_number(name: [u8]) -> Bool {
   name.size > 0 and every byte in name { '0' <= byte <= '9' }
 }
@@ -107,21 +109,83 @@ pub fn check_off(notes: Outline, task: Size, options: Options) -> Outline {
     }
   }
 
+  // Nothing is checked off but the task and, if it's asked for, what's beneath it.
+  claim if succeeds {
+    every at, entry in result.entries {
+      if at < task or at >= notes.entries[task].end or (at > task and not options.is_all) {
+        entry.mark == notes.entries[at].mark and entry.due == notes.entries[at].due
+      }
+    }
+  }
+
+  // No step is ever checked off and left behind an unfinished one.
+  claim if succeeds {
+    every at, entry in result.entries {
+      if entry.mark != notes.entries[at].mark or entry.due != notes.entries[at].due {
+        ordering.is_free(result, at)
+      }
+    }
+  }
+
   named = notes.entries[task]
   if not named.is_open() { fail Problem.already_done(named.mention()) }
-  end = if options.is_all { named.end } else { task + 1 }
 
   // The boxes come first, since a step doesn't wait for those that are finished along with it.
+  var after = with_boxes_checked(notes, task, options)
+  waits = ordering.waits(after)
+  proof waits_are_turns(notes, after, task, options)
+  move_dates(edit after, notes, waits, task, options)
+  spec marked = after
+  after.recount_above_changes(notes)
+  proof recount_completes(notes, marked, after, task, options)
+  proof waits_are_turns(notes, after, task, options)
+  after
+}
+
+// The tasks to check off are the unfinished ones from `task` up to this index.
+fn chosen_end(notes: Outline, task: Size, options: Options) -> Size {
+  if options.is_all { notes.entries[task].end } else { task + 1 }
+}
+
+fn with_boxes_checked(notes: Outline, task: Size, options: Options) -> Outline {
+  proved require task < notes.entries.size
+  claim is_marked_up_to(notes, result, task, options, notes.entries.size, 0)
+
   var after = copy notes
-  for at in task..end {
+  for at in task..chosen_end(notes, task, options) {
+    invariant is_marked_up_to(notes, after, task, options, at, 0)
+
     entry = notes.entries[at]
     if entry.is_open() and not repeats(entry, options) { after.tick(at) }
   }
 
-  waits = ordering.waits(after)
-  for at in task..end {
+  after
+}
+
+// Goes through the tasks in turn, and refuses the first that still waits or has no next date.
+fn move_dates(
+  edit after: Outline,
+  notes: Outline,
+  waits: [ordering.Wait?],
+  task: Size,
+  options: Options,
+) {
+  proved require task < notes.entries.size == waits.size
+  proved require is_marked_up_to(notes, after, task, options, notes.entries.size, 0)
+  claim succeeds == every at in 0..notes.entries.size { may_go(notes, waits, task, options, at) }
+  claim if succeeds {
+    is_marked_up_to(notes, after, task, options, notes.entries.size, notes.entries.size)
+  }
+
+  for at in task..chosen_end(notes, task, options) {
+    invariant is_marked_up_to(notes, after, task, options, notes.entries.size, at)
+    invariant every earlier in 0..at { may_go(notes, waits, task, options, earlier) }
+
     entry = notes.entries[at]
     if not entry.is_open() { continue }
+    prove may_go(notes, waits, task, options, at)
+      == (waits[at] is none
+        and (not repeats(entry, options) or new_date(notes, at, options) is not none))
     if waits[at] is some(wait) {
       earlier = notes.entries[wait.task].mention()
       if at == task { fail Problem.waiting(entry.mention(), earlier) }
@@ -133,9 +197,6 @@ pub fn check_off(notes: Outline, task: Size, options: Options) -> Outline {
       after.move_date(at, next)
     }
   }
-
-  after.recount_above_changes(notes)
-  after
 }
 
 fn repeats(entry: Entry, options: Options) -> Bool {

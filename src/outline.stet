@@ -192,7 +192,7 @@ pub spec fn counts_follow(was: Entry, after: [Entry], at: Int, is_set: Bool) -> 
   }
 }
 
-spec fn is_above_change(before: [Entry], after: [Entry], at: Int) -> Bool {
+pub spec fn is_above_change(before: [Entry], after: [Entry], at: Int) -> Bool {
   before.size == after.size and any below in 0..after.size {
     is_above(after, at, below) and after[below].has_moved_on(before[below])
   }
@@ -208,6 +208,19 @@ pub fn Outline.recount_above_changes(edit self, before: Outline) {
 
   var next_change = @entries.size
   for at in reverse 0..@entries.size {
+    invariant @entries.size == old @entries.size and at <= next_change <= @entries.size
+    invariant every other in at..next_change {
+      not (old @entries)[other].has_moved_on(before.entries[other])
+    }
+
+    invariant next_change == @entries.size
+      or (old @entries)[next_change].has_moved_on(before.entries[next_change])
+    invariant every other, was in old @entries {
+      is_set = at <= other and is_above_change(before.entries, old @entries, other)
+      counts_follow(was, @entries, other, is_set)
+    }
+
+    prove is_above_change(before.entries, old @entries, at) == (next_change < @entries[at].end)
     if next_change < @entries[at].end { @recount_entry(at) }
     if @entries[at].has_moved_on(before.entries[at]) { next_change = at }
   }

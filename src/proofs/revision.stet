@@ -5,36 +5,60 @@ spec fn checked_in(entries: [Entry]) -> Int { entries.count(each => each.mark?.i
 
 spec fn boxes_in(entries: [Entry]) -> Int { entries.count(each => each.mark is not none) }
 
-// The boxes are the same, except that the one at `ticked` has been checked, if that's in range.
-spec fn ticks(before: [Entry], after: [Entry], ticked: Int) -> Bool {
-  before.size == after.size and every at, entry in after {
-    if at == ticked {
-      before[at].is_open() and entry.is_checked()
+// The boxes are the same, except that those which get an x have been checked.
+spec fn ticks(before: Outline, after: Outline, task: Int, options: Options) -> Bool {
+  before.entries.size == after.entries.size and every at, entry in after.entries {
+    if checkoff.gets_x(before, task, options, at) {
+      entry.is_checked()
     } else {
-      entry.mark == before[at].mark
+      entry.mark == before.entries[at].mark
     }
   }
 }
 
-proof fn tick_adds_one(before: [Entry], after: [Entry], ticked: Int) {
-  require ticks(before, after, ticked)
-  claim boxes_in(after) == boxes_in(before)
-  claim checked_in(after) == checked_in(before) + if 0 <= ticked < before.size { 1 } else { 0 }
+proof fn ticks_add_up(
+  before: Outline,
+  after: Outline,
+  task: Int,
+  options: Options,
+  first: Int,
+  end: Int,
+) {
+  require ticks(before, after, task, options) and 0 <= first <= end <= before.entries.size
+  decreases end - first
+  claim boxes_in(after.entries[first..end]) == boxes_in(before.entries[first..end])
+  claim checked_in(after.entries[first..end])
+    == checked_in(before.entries[first..end]) + new_ticks(before, task, options, first, end)
 
-  last = before.size - 1
-  if last >= 0 { tick_adds_one(before[..last], after[..last], ticked) }
+  if first < end { ticks_add_up(before, after, task, options, first, end - 1) }
 }
 
-proof fn changes_correct_counts(before: Outline, after: Outline, at: Int, ticked: Int) {
-  require ticks(before.entries, after.entries, ticked), outline.counts_are_true(after.entries, at)
-  require outline.same_but_for_counts(before.entries[at], after.entries[at])
-  claim every patch: Patch {
-    rewrite.is_change(before.entries[at], after.entries[at], patch)
-      == corrects_count(before, at, if at < ticked < before.entries[at].end { 1 } else { 0 }, patch)
-  }
+proof fn same_boxes(before: [Entry], after: [Entry]) {
+  require before.size == after.size and every at, entry in after { entry.mark == before[at].mark }
+  claim boxes_in(after) == boxes_in(before) and checked_in(after) == checked_in(before)
 
-  end = before.entries[at].end
-  tick_adds_one(before.entries[at + 1..end], after.entries[at + 1..end], ticked - at - 1)
+  last = before.size - 1
+  if last >= 0 { same_boxes(before[..last], after[..last]) }
+}
+
+// `was` is the entry at `at` with all of its changes but those to its counts.
+proof fn changes_correct_counts(
+  before: Outline,
+  after: Outline,
+  was: Entry,
+  at: Int,
+  newly_checked: Int,
+) {
+  require before.entries.size == after.entries.size and outline.counts_are_true(after.entries, at)
+  require outline.same_but_for_counts(was, after.entries[at])
+  require was.counts == before.entries[at].counts and was.end == before.entries[at].end
+  require boxes_in(after.entries[at + 1..was.end]) == boxes_in(before.entries[at + 1..was.end])
+  require checked_in(after.entries[at + 1..was.end])
+    == checked_in(before.entries[at + 1..was.end]) + newly_checked
+  claim every patch: Patch {
+    rewrite.is_change(was, after.entries[at], patch)
+      == corrects_count(before, at, newly_checked, patch)
+  }
 }
 
 proof fn changes_are_recount(before: Outline, after: Outline) {
@@ -53,7 +77,42 @@ proof fn changes_are_recount(before: Outline, after: Outline) {
       rewrite.is_change(before.entries[at], entry, patch) == corrects_count(before, at, 0, patch)
     }
   } by {
-    changes_correct_counts(before, after, at, -1)
+    same_boxes(before.entries[at + 1..entry.end], after.entries[at + 1..entry.end])
+    changes_correct_counts(before, after, before.entries[at], at, 0)
+  }
+}
+
+proof fn line_is_checked_off(
+  before: Outline,
+  after: Outline,
+  task: Int,
+  options: Options,
+  at: Int,
+) {
+  require checkoff.is_checked_off(before, after, task, options) and 0 <= at < before.entries.size
+  claim every patch: Patch {
+    rewrite.is_change(before.entries[at], after.entries[at], patch)
+      == is_check_off_at(before, task, options, at, patch)
+  }
+
+  (was, entry) = (before.entries[at], after.entries[at])
+  marked = Entry { ..entry, counts: was.counts }
+  prove checkoff.is_marked(before, task, options, at, marked)
+  prove every patch: Patch {
+    rewrite.is_change(was, entry, patch)
+      == (rewrite.is_change(was, marked, patch) or rewrite.is_change(marked, entry, patch))
+  }
+
+  prove ticks(before, after, task, options)
+  if checkoff.is_above_chosen(before, task, options, at) {
+    ticks_add_up(before, after, task, options, at + 1, was.end)
+    changes_correct_counts(
+      before,
+      after,
+      marked,
+      at,
+      new_ticks(before, task, options, at + 1, was.end),
+    )
   }
 }
 
@@ -61,5 +120,14 @@ proof fn changes_are_check_off(before: Outline, after: Outline, task: Int, optio
   require checkoff.is_checked_off(before, after, task, options)
   claim every patch: Patch {
     rewrite.is_any_change(before, after, patch) == is_check_off(before, task, options, patch)
+  }
+
+  prove every at, entry in after.entries {
+    every patch: Patch {
+      rewrite.is_change(before.entries[at], entry, patch)
+        == is_check_off_at(before, task, options, at, patch)
+    }
+  } by {
+    line_is_checked_off(before, after, task, options, at)
   }
 }

@@ -153,8 +153,6 @@ fn with_boxes_checked(notes: Outline, task: Size, options: Options) -> Outline {
 
   var after = copy notes
   for at in task..chosen_end(notes, task, options) {
-    invariant is_marked_up_to(notes, after, task, options, at, 0)
-
     entry = notes.entries[at]
     if entry.is_open() and not repeats(entry, options) { after.tick(at) }
   }
@@ -183,9 +181,6 @@ fn move_dates(
 
     entry = notes.entries[at]
     if not entry.is_open() { continue }
-    prove may_go(notes, waits, task, options, at)
-      == (waits[at] is none
-        and (not repeats(entry, options) or new_date(notes, at, options) is not none))
     if waits[at] is some(wait) {
       earlier = notes.entries[wait.task].mention()
       if at == task { fail Problem.waiting(entry.mention(), earlier) }

@@ -220,7 +220,6 @@ pub fn Outline.recount_above_changes(edit self, before: Outline) {
       counts_follow(was, @entries, other, is_set)
     }
 
-    prove is_above_change(before.entries, old @entries, at) == (next_change < @entries[at].end)
     if next_change < @entries[at].end { @recount_entry(at) }
     if @entries[at].has_moved_on(before.entries[at]) { next_change = at }
   }

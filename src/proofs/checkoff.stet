@@ -48,16 +48,6 @@ proof fn waits_are_turns(notes: Outline, after: Outline, task: Int, options: Opt
   }
 
   claim ordering.is_free(notes, task) == gets_its_turn(notes, task, options, task)
-
-  prove every list: Int {
-    every earlier: Int {
-      every later: Int {
-        ordering.holds_up(after, list, earlier, later)
-          == (ordering.holds_up(notes, list, earlier, later)
-            and not gets_x(notes, task, options, earlier))
-      }
-    }
-  }
 }
 
 proof fn recount_completes(
@@ -86,25 +76,5 @@ proof fn recount_completes(
 
   claim every at in 0..notes.entries.size {
     if counts_are_true(notes.entries, at) { counts_are_true(after.entries, at) }
-  }
-
-  prove every at, entry in marked.entries {
-    entry.has_moved_on(notes.entries[at]) == is_chosen(notes, task, options, at)
-      and entry.end == notes.entries[at].end
-  }
-
-  prove every at in 0..notes.entries.size {
-    outline.is_above_change(notes.entries, marked.entries, at)
-      == is_above_chosen(notes, task, options, at)
-  }
-
-  prove every at, entry in after.entries {
-    Entry { ..entry, counts: notes.entries[at].counts } == marked.entries[at]
-  }
-
-  prove every at, entry in notes.entries {
-    if not is_above_chosen(notes, task, options, at) {
-      after.entries[at + 1..entry.end] == notes.entries[at + 1..entry.end]
-    }
   }
 }

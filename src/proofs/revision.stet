@@ -41,26 +41,6 @@ proof fn same_boxes(before: [Entry], after: [Entry]) {
   if last >= 0 { same_boxes(before[..last], after[..last]) }
 }
 
-// `was` is the entry at `at` with all of its changes but those to its counts.
-proof fn changes_correct_counts(
-  before: Outline,
-  after: Outline,
-  was: Entry,
-  at: Int,
-  newly_checked: Int,
-) {
-  require before.entries.size == after.entries.size and outline.counts_are_true(after.entries, at)
-  require outline.same_but_for_counts(was, after.entries[at])
-  require was.counts == before.entries[at].counts and was.end == before.entries[at].end
-  require boxes_in(after.entries[at + 1..was.end]) == boxes_in(before.entries[at + 1..was.end])
-  require checked_in(after.entries[at + 1..was.end])
-    == checked_in(before.entries[at + 1..was.end]) + newly_checked
-  claim every patch: Patch {
-    rewrite.is_change(was, after.entries[at], patch)
-      == corrects_count(before, at, newly_checked, patch)
-  }
-}
-
 proof fn changes_are_recount(before: Outline, after: Outline) {
   require before.entries.size == after.entries.size
   require every at, entry in after.entries {
@@ -78,7 +58,6 @@ proof fn changes_are_recount(before: Outline, after: Outline) {
     }
   } by {
     same_boxes(before.entries[at + 1..entry.end], after.entries[at + 1..entry.end])
-    changes_correct_counts(before, after, before.entries[at], at, 0)
   }
 }
 
@@ -98,21 +77,9 @@ proof fn line_is_checked_off(
   (was, entry) = (before.entries[at], after.entries[at])
   marked = Entry { ..entry, counts: was.counts }
   prove checkoff.is_marked(before, task, options, at, marked)
-  prove every patch: Patch {
-    rewrite.is_change(was, entry, patch)
-      == (rewrite.is_change(was, marked, patch) or rewrite.is_change(marked, entry, patch))
-  }
 
-  prove ticks(before, after, task, options)
   if checkoff.is_above_chosen(before, task, options, at) {
     ticks_add_up(before, after, task, options, at + 1, was.end)
-    changes_correct_counts(
-      before,
-      after,
-      marked,
-      at,
-      new_ticks(before, task, options, at + 1, was.end),
-    )
   }
 }
 

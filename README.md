@@ -136,6 +136,11 @@ count, would break none of them.
 - **Checking off.** The new text is the old one, byte for byte, except for an `x` in the task's box
   or its new date, and the counts above the task, which become true. No count goes from right to
   wrong. Once the task is found, it's refused only if it's finished, waiting or out of dates.
+- **Checking off with `--all`.** The same goes for the task and each unfinished one beneath it: each
+  gets its `x` or its next date once, the counts above them become true, and no other byte changes. So
+  no other task is checked off, and there's no new text with just some of them done. None of them is
+  left behind an unfinished step of an ordered list. The only further reasons to refuse are a subtask
+  that's out of dates, or that waits for a step which would stay open.
 - **Counts.** A recount rewrites every wrong count and no other byte. A true count is written as the
   checked boxes beneath it over all of them, or as that percentage rounded down, which is 100 only
   if all are checked. An outline gets a warning exactly when it has a wrong count.
@@ -175,10 +180,11 @@ count, would break none of them.
   check-off is lost.
 
 On generated outlines, each command's file, messages and exit code are compared with a plain model's,
-apart from the rows' padding. Jumbled markup is recounted, checked off and read back. Generated
-code blocks, comments, numbers, dates and lines of links are compared with the tasks, markers and
-warnings that they were written from. Plans of generated repeats are followed with the real `done`,
-and `week` is run on 100,000 ordered steps and on 20,000 long-overdue repeats.
+apart from the rows' padding. Jumbled markup is recounted, checked off and read back, and `--all`
+on it is compared with one `done` after another. Generated code blocks, comments, numbers, dates and
+lines of links are compared with the tasks, markers and warnings that they were written from. Plans of
+generated repeats are followed with the real `done`. `done --all` is run on 100,000 subtasks, and `week`
+on 100,000 ordered steps and on 20,000 long-overdue repeats.
 
 ## What's checked as it runs
 The proofs don't rule out a panic. If two changes overlapped or cut a character in two, the command

@@ -136,7 +136,7 @@ pub fn check_off(notes: Outline, task: Size, options: Options) -> Outline {
   proof waits_are_turns(notes, after, task, options)
   move_dates(edit after, notes, waits, task, options)
   spec marked = after
-  after.recount_above_changes(notes)
+  after.recount_above_changes(notes, chosen_end(notes, task, options))
   proof recount_completes(notes, marked, after, task, options)
   proof waits_are_turns(notes, after, task, options)
   after

@@ -198,16 +198,21 @@ pub spec fn is_above_change(before: [Entry], after: [Entry], at: Int) -> Bool {
   }
 }
 
-// Sets the counts above each task whose box or date isn't as it was `before`, and no others.
-pub fn Outline.recount_above_changes(edit self, before: Outline) {
-  require before.entries.size == @entries.size
+// Sets the counts above each task whose box or date isn't as it was `before`, and no others. All of
+// those tasks come before the index `end`.
+pub fn Outline.recount_above_changes(edit self, before: Outline, end: Size) {
+  require end <= before.entries.size == @entries.size
+  proved require every at in end..@entries.size {
+    not @entries[at].has_moved_on(before.entries[at])
+  }
+
   claim @entries.size == old @entries.size
   claim every at, was in old @entries {
     counts_follow(was, @entries, at, is_above_change(before.entries, old @entries, at))
   }
 
   var next_change = @entries.size
-  for at in reverse 0..@entries.size {
+  for at in reverse 0..end {
     invariant @entries.size == old @entries.size and at <= next_change <= @entries.size
     invariant every other in at..next_change {
       not (old @entries)[other].has_moved_on(before.entries[other])

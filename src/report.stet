@@ -124,10 +124,11 @@ fn describe(notes: Outline, item: Item) -> Text {
   printf.replace_control_chars(text)
 }
 
-// Says what a check-off has done, and which tasks no longer wait.
-pub fn format_check_off(before: Outline, after: Outline) -> Text {
+// Says what a check-off has done to a task and those beneath it, and which tasks no longer wait.
+pub fn format_check_off(before: Outline, after: Outline, task: Size) -> Text {
   var output = ""
-  for at, entry in after.entries {
+  for at in task..after.entries[task].end {
+    entry = after.entries[at]
     if not entry.has_moved_on(before.entries[at]) { continue }
     output.add("Checked off {before.entries[at].mention()}\n")
     if entry.is_open() and entry.due is some(due) {

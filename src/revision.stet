@@ -107,6 +107,6 @@ pub fn check_off(source: Str, name: Str, options: Options) -> Revision {
   after = checkoff.check_off(before, task, options)
   patches = rewrite.changes(before, after)
   proof changes_are_check_off(before, after, task, options)
-  summary = report.format_check_off(before, after)
+  summary = report.format_check_off(before, after, task)
   Revision { text: rewrite.apply(source, patches), notes: after, summary }
 }

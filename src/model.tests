@@ -517,6 +517,27 @@ test "done matches the model, for every row" (setup: Setup) with scenarios {
   })
 }
 
+// Few drawn outlines have much beneath a task that's offered, so this puts them all beneath one.
+test "done --all matches the model, on a whole outline" (drawn: Setup) with scenarios {
+  var rows = copy drawn.rows
+  for at, edit row in rows {
+    if at == 0 {
+      (row.level, row.tick) = (:heading, :open)
+    } else if row.level.rank == 0 {
+      row.level = :subheading
+    }
+  }
+
+  if rows.is_empty() { return }
+  with_file("", () => {
+    for is_ordered in [false, true] {
+      rows[0].is_ordered = is_ordered
+      setup = Setup { ..drawn, rows }
+      expect setup.run_done("1", is_all: true) == setup.done_by_row(0, is_all: true)
+    }
+  })
+}
+
 const names = [
   ("Paint", "paint"),
   (" buy  PAINT", "buy paint"),

@@ -126,21 +126,21 @@ and the prose after it, up to a blank line or the next heading or item. The task
 limit: there's no warning for `<01/05/2027>`, for a date with no `<`, or for one on a bullet of its own.
 
 ## What's proved
-The proofs start from the outline that the parser finds in a file, and hold for every file. They
-don't say that it's the outline you meant: a task that the parser misses, or words that it takes for a
-count, would break none of them.
+These rules hold for every file, as the program reads it. They don't say that it's read as you meant.
+A task that's missed, one that's put beneath the wrong entry, or words that are taken for a count would
+break none of them. An entry is a heading or a list item. Saving and printing are only tested.
 - **Reading.** Each box, date and count that's found is really in the file, at that place and on its
   entry's line. Whatever is beneath an entry is also beneath those above that one.
-- **Your own numbers.** No count has a leading zero, or is on a list item with no box beneath it. By
-  the next two rules, no other numbers in square brackets are rewritten.
+- **Your own numbers.** Numbers in square brackets are never rewritten if one has a leading zero, or if
+  they're on a list item with no box beneath it.
 - **Checking off.** The new text is the old one, byte for byte, except for an `x` in the task's box
   or its new date, and the counts above the task, which become true. No count goes from right to
-  wrong. Once the task is found, it's refused only if it's finished, waiting or out of dates.
+  wrong. Once the task is found, it's refused only if it's finished, is waiting or would repeat past
+  the year 9999.
 - **Checking off with `--all`.** The same goes for the task and each unfinished one beneath it: each
-  gets its `x` or its next date once, the counts above them become true, and no other byte changes. So
-  no other task is checked off, and there's no new text with just some of them done. None of them is
-  left behind an unfinished step of an ordered list. The only further reasons to refuse are a subtask
-  that's out of dates, or that waits for a step which would stay open.
+  gets its `x` or its next date once, the counts above them become true, and no other byte changes.
+  Either all of them are checked off or none is. It's also refused if a subtask would repeat past 9999,
+  or comes after a step of an ordered list that would stay unfinished, and for no other reason.
 - **Counts.** A recount rewrites every wrong count and no other byte. A true count is written as the
   checked boxes beneath it over all of them, or as that percentage rounded down, which is 100 only
   if all are checked. An outline gets a warning exactly when it has a wrong count.
@@ -161,8 +161,11 @@ count, would break none of them.
   of its own, on its day, or else is counted once, as later or as undated. Its `(again)` rows are on
   just the days of the plan that its later rounds fall on, one a day, and a waiting task has none.
 - **Names.** A number, with or without spaces around it, only ever picks the task on that line.
-  Words, once their case and spacing are evened out, only pick a task whose title has them, and
-  never if another task fits better, or another unfinished one fits as well.
+  Words only pick a task whose title has them, apart from case and spacing. A whole title wins over a
+  part of one, and a task is never picked if another unfinished one matches equally. The limit: a title
+  leaves out the line's date, counts, `[ordered]` and any tags at its end, so a name that includes
+  those can pick another task. `Email #alice` misses the task `Email #alice`, and picks
+  `Email #alice about the lease` if there is one.
 
 ## What's only tested
 - **Understanding the Markdown:** that every entry and marker is found and nothing in prose, code

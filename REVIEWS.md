@@ -64,3 +64,90 @@ each could hurt a user.
   output, and odd file names. A save keeps the owner, the mode and the access list.
 - Each command on 100,000 subtasks (flat, 200 deep, or long overdue) and on a 3 MB line. All took under a
   second, and `--all` was about as quick as `show`.
+
+## 2027-01-07, a second look
+The program is the same as above, so that review's bug and questions still stand.
+
+### Bugs
+**1. A sentence that wraps just before a year is read as a list item, and an ordered list loses its order.**
+
+    - [ ] Budget [ordered]
+      This has to cover all of
+      2027. Do these in turn:
+        - [ ] Ask
+        - [ ] Submit <2027-01-08>
+
+Run `agenda done plan.md submit`.
+
+- **The right answer:** it's refused, since `Submit` waits for `Ask`, as it is when `2027.` ends line 2
+  instead. In CommonMark, a numbered list can only break into a paragraph if it starts at 1, so line 3 is
+  prose. README.md says that paragraphs are left alone, and SPEC.md that only the first unfinished task of
+  an ordered list is offered. Neither README.md nor NOTES.md names this limit.
+- **What it did:** it checked off `Submit` and exited with 0, with no warning. `week` lists `Submit` as not
+  waiting, under `Budget > Do these in turn:`, and counts `Ask` as undated.
+- A deadline is lost in the same way. Given `- [ ] File the return for` and then
+  `  2026. It is due <2027-01-05>`, `show` puts the task under Anytime without the warning that README.md
+  promises. With `last year.` in place of `2026.`, it warns.
+- A paragraph can be rewritten. Given `We last tried in`, `2026. It scored [3/12] with the council.`, a blank
+  line and `  - [ ] Base`, `recount` turns the `[3/12]` into `[0/1]`.
+- The dividing lines `* * *` and `- - -` are read as items too. Put one between `# Shed [ordered]` and its
+  steps, which are indented by two spaces, and every step is offered. With `***`, the order holds.
+
+**2. `done` checks off the wrong task if the right one has a no-break space,** as pasted text often does.
+
+    printf -- '- [ ] Call\302\240mom\n- [ ] Call mom about the lease\n' > plan.md
+    agenda done plan.md "Call mom"
+
+- **The right answer:** line 1 is checked off, or both are listed and neither is. `show` prints line 1 as
+  `Call mom`, and README.md says that names match apart from case and spacing, and that a whole title wins.
+  The limit in NOTES.md is only about a box or a tag beside such a space.
+- **What it did:** it checked off line 2 and exited with 0. Without line 2, it says that no task matches.
+  The harm is that of the first review's bug, but this title has no tag or count.
+
+**3. `done` shows progress counts that don't equal their boxes.** This one is small, and the file isn't harmed.
+
+    # Shed [ordered]
+    - [ ] Base
+    - [ ] Walls [2/2]
+      - [ ] North
+      - [ ] South
+
+- **The right answer:** `Walls [0/2]`, as `show` prints it. Rule 1 in NOTES.md covers each count that the
+  program "writes or shows". `done` may leave that count in the file, and only its `Checked off` lines and
+  `(was ...)` are meant to give old numbers.
+- **What it did:** `done plan.md base` printed `Now ready: line 3: Walls [2/2]`, and then warned that line 3
+  is out of date. Before that, `done plan.md walls` says `line 3: Walls [2/2] waits for line 2: Base`, with
+  no warning. The list under `several tasks match` has the wrong count too, with no warning.
+
+### For the owner to decide
+I ran each of these. The first four follow from rules in NOTES.md.
+
+1. **A link to a dated file stops every command.** `- [ ] Read [minutes](<2027-01-04 Team meeting.md>)` is
+   how Markdown links to a name with spaces. The whole file is refused for a bad date on that line, even
+   once the task is `[x]`. So it is for `<2231-orders@example.com>`. And `[minutes](<2027-01-04>)` becomes the
+   task's due date. README.md says that brackets in a link are left alone, but only square ones are.
+2. **A quote with `---` right under it becomes a heading.** Put `> Measure twice.` and `---` between two
+   steps of `## Shed [0/2] [ordered] #diy`. The second step loses its tag and can be checked off early,
+   and `recount` writes `[0/1]`.
+3. **Some tags are missed with no warning,** so `--tag` says `Nothing to do.` They are `#home` in `(#home)`,
+   `**#home**` or `#work,#home`, and also `#c++` and `#2027q1`. In `Pay <2027-01-06>#home`, it's dropped
+   from the title as well. `[Ordered]` and `**[ordered]**` order nothing.
+4. **A repeat outside the brackets ends for good.** `done` gives `- [ ] Bins <2027-01-05> +1w` its `x`.
+5. **Another program's write can be lost,** if it comes in the instant before `done` saves. That happened
+   in 2 of 160 writes that I timed to land during a run on a 3 MB file, and `done` exited with 0. It's a
+   stated limit of `io.update`, which README.md and NOTES.md don't pass on.
+6. **Code in `<pre>` is read as outline.** Its boxes are offered and counted, and `recount` turns a
+   `# comment [3/4]` there into `[0/0]`.
+
+### What I tried, and found nothing else in
+- `show` and `week`, against a model of my own on 4,000 generated outlines, with tags, nested ordered lists,
+  all three repeats, month ends, leap years, code, comments and underlined headings. Every row agreed, in
+  order, apart from padding, which I didn't compare.
+- 240 runs of `done` that were sent SIGINT, SIGTERM or SIGKILL at a random time, and a save that ran into a
+  limit on file size. The file was always the whole old text or the whole new one.
+- A file that's renamed over or deleted during a run, a 255-byte file name, extended attributes, and the
+  program's output appended to its own input.
+- Odd command lines: an unquoted name, one that starts with a dash, empty values and misspelled options.
+- Every command on 100,000 counted headings, ordered lists, code blocks, unread dates or equal titles, on
+  1,500 levels, and on repeats overdue since the year 1. Each took under a second. Only unlikely input took
+  about 5 s: 300 tags above 100,000 tasks, or 20,000 escaped backticks on one line.

@@ -591,3 +591,25 @@ test "done --help mentions --all" with scenarios {
     expect run_command("done --help").stdout.contains("  --all  ")
   })
 }
+
+test "a task's exact words check off that task, and not a longer one" with scenarios {
+  others = "- [ ] Email #alice about the lease\n  - [ ] Scan the contract\n"
+  with_notes("- [ ] Email #alice <2027-01-08>\n{others}", () => {
+    expect done_all("'Email #alice'") == CommandResult { stdout: "Checked off line 1: Email\n" }
+    expect run_command("done plan.md 'email  #ALICE <2027-01-08>'")
+      == CommandResult { exit_code: 1, stderr: "agenda: line 1: Email is already checked off\n" }
+    expect read_file("plan.md") == "- [x] Email #alice <2027-01-08>\n{others}"
+  })
+}
+
+test "a name may have a task's count as show prints it, and some of its tags" with scenarios {
+  rest = "Pack #trip [/] #home\n  - [ ] Boots\n- [ ] Pack [0/1] #trip again\n"
+  with_notes("- [ ] {rest}", () => {
+    expect run_command("done plan.md 'Pack [0/1] #trip'") == CommandResult {
+      stdout: "Checked off line 1: Pack [/]\n",
+      stderr: "agenda: progress is out of date on line 1. `agenda recount` updates it\n",
+    }
+
+    expect read_file("plan.md") == "- [x] {rest}"
+  })
+}

@@ -37,3 +37,62 @@ test "a line number with the agenda's padding is still a line number" {
   expect find_task(notes, each("  1", "1 ", "1\r", "\u{a0}1")) == 0
   expect find_task(notes, " 1 lamp") == 1
 }
+
+table Title | text: Str {
+  plain     | "Email"
+  tagged    | "Call #mom today"
+  accented  | "Été `[1/2]`"
+}
+
+// Something after a title, and how `show` prints it on a task that has one open subtask.
+table Label | written: Str | shown: Str {
+  tag       | "#alice"     | "#alice"
+  long_tag  | "#Alice/B"   | "#alice/b"
+  right     | "[0/1]"      | "[0/1]"
+  stale     | "[2/2]"      | "[0/1]"
+  blank     | "[/]"        | "[0/1]"
+  percent   | "[50%]"      | "[0%]"
+}
+
+// A label on the task's line. If the name has it too, that's in the order of `rank`.
+data Use { label: Label, rank: u8?, is_as_shown: Bool }
+
+data Named { title: Title, uses: List<Use>, is_finished: Bool, is_first: Bool }
+
+fn Named.written(self) -> Text {
+  "{@title.text} <2027-01-08 +1w> {@uses.map(use => use.label.written).join("  ")} [ordered]"
+}
+
+fn Named.with_labels(self) -> Text {
+  given = @uses.filter(use => use.rank is not none).sorted_by(use => use.rank else 0)
+  labels = given.map(use => if use.is_as_shown { use.label.shown } else { use.label.written })
+  "{@title.text} {labels.join(" ")}"
+}
+
+// Puts the task beside an unfinished one whose title is the name and more, and says which is found.
+fn Named.is_found_by(self, name: Str) -> Bool {
+  task = "- [{if @is_finished { "x" } else { " " }}] {@written()}\n  - [ ] Part\n"
+  longer = "- [ ] ``` {name} ``` again\n"
+  notes = parse.read("# Home #home\n" + if @is_first { task + longer } else { longer + task })
+  notes.entries[find_task(notes, name)].due is not none
+}
+
+test "a task's whole name never finds a task that only contains it" (task: Named) {
+  for name in [task.written(), task.with_labels()] {
+    expect task.is_found_by(name)
+    expect task.is_found_by(" " + unicode.upper(name).replace(" ", " \t"))
+  }
+}
+
+test "a name with anything more than the task's own labels is only a part of a title" (
+  task: Named,
+) {
+  once_too_often = " #alice".repeat(1 + task.uses.count(use => use.label == :tag))
+  for extra in ["#home", "#ali", "[1/1]", "[%]", "[ordered]", "soon", once_too_often] {
+    expect not task.is_found_by("{task.with_labels()} {extra}")
+  }
+
+  expect not task.is_found_by("{task.title.text}#alice")
+  expect not task.is_found_by("#alice {task.title.text}")
+  expect not task.is_found_by("{task.with_labels()}{" [0/1]".repeat(task.uses.size + 1)}")
+}

@@ -176,26 +176,26 @@ fn words(rows: [Row], at: Int) -> Text {
   if rows[at].words == :numbered { "{rows[at].words.text}{at}" } else { rows[at].words.text }
 }
 
+// All that's written after a row's box.
+fn row_text(rows: [Row], at: Int, count: Str, day: Str) -> Text {
+  row = rows[at]
+  date = if row.tick == :no_box or row.when == :undated { "" } else { "<{day}{row.when.repeat}> " }
+  marks = if at % 2 == 0 { "{count}{date}" } else { "{date}{count}" }
+  order = if row.is_ordered { " [ordered]" } else { "" }
+  "{words(rows, at)} {marks}{order}{row.tag.text}"
+}
+
 // Writes the file. `moved` has each row whose date has moved on, and the day on which it did.
 fn file_text(rows: [Row], counts: [Text], newline: Str, moved: [(Int, Today)] = []) -> Text {
   var text = ""
   for at, row in rows {
-    count = counts[at]
     day = if moved.first_where(each_row => each_row.0 == at) is some((_, today)) {
       next_date(row.when, today)["Mon ".size..]
     } else {
       row.when.date
     }
 
-    date = if row.tick == :no_box or row.when == :undated {
-      ""
-    } else {
-      "<{day}{row.when.repeat}> "
-    }
-
-    marks = if at % 2 == 0 { "{count}{date}" } else { "{date}{count}" }
-    order = if row.is_ordered { " [ordered]" } else { "" }
-    text.add("{prefix(rows, at)}{row.tick.text}{words(rows, at)} {marks}{order}{row.tag.text}\n")
+    text.add("{prefix(rows, at)}{row.tick.text}{row_text(rows, at, counts[at], day)}\n")
     text.add("{row.level.underline}{row.filler.text}\n")
   }
 
@@ -432,10 +432,24 @@ fn searched_title(rows: [Row], at: Int) -> Text {
   (if has_own_numbers(rows, at) { title(rows, at) } else { words(rows, at) }).lower_ascii()
 }
 
+// Every name that counts as the row's whole title, in lower case and with single spaces.
+fn Setup.whole_names(self, at: Int) -> List<Text> {
+  (start, written) = (searched_title(@rows, at), @counts()[at])
+  var found: List<Text> = [row_text(@rows, at, written, @rows[at].when.date)]
+  for count in ["", written, true_count(@rows, at)] {
+    if has_own_numbers(@rows, at) and not count.is_empty() { continue }
+    for tag in ["", @rows[at].tag.text] {
+      found.extend(["{start} {count} {tag}", "{start} {tag} {count}"])
+    }
+  }
+
+  found.map(name => name.lower_ascii().words().list().join(" "))
+}
+
 // `name` is in lower case, with single spaces.
 fn Setup.done_by_name(self, typed: Str, name: Str, is_all: Bool) -> Outcome {
   tasks = indexes(@rows).filter(at => @rows[at].tick != :no_box)
-  whole = tasks.filter(at => searched_title(@rows, at) == name)
+  whole = tasks.filter(at => @whole_names(at).has(name))
   partial = tasks.filter(at => searched_title(@rows, at).contains(name))
   matches = if whole.is_empty() { partial } else { whole }
   if matches.is_empty() { return @refusal("no task matches \"{typed}\"") }
@@ -546,6 +560,11 @@ const names = [
   ("TÂCHE", "tâche"),
   ("tâche1", "tâche1"),
   ("home", "home"),
+  ("Paint #HOME", "paint #home"),
+  ("paint [0/1]", "paint [0/1]"),
+  ("paint #work [0%]", "paint #work [0%]"),
+  ("paint [ordered]", "paint [ordered]"),
+  ("paint <2027-01-05>", "paint <2027-01-05>"),
 ]
 
 test "done finds a task by name as the model does" (setup: Setup) with scenarios {

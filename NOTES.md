@@ -24,6 +24,7 @@
 12. `done --all` never checks off a task other than the one that I named and those beneath it.
 13. It's all or nothing: either each of those that's unfinished is checked off exactly once, or my file
     is unchanged.
+14. A task's whole name never checks off a task that only contains it.
 
 ## Other rules
 - The notation is Markdown, with the additions in README.md. A list is ordered only if its parent says
@@ -63,9 +64,10 @@
 - `[ordered]` orders only the direct children. A waiting task is listed under Waiting even if it's
   overdue, and names an earlier task that can be done now.
 - Each section is sorted by date and then by line, with undated tasks last. Upcoming has no cutoff.
-- To `done`, a name that's all digits, apart from spaces around it, is a line number. A whole title
-  wins over a part of one, even if that task is finished. If several unfinished tasks match, they're
+- To `done`, a name that's all digits, apart from spaces around it, is a line number. A whole name
+  wins over a part of a title, even if that task is finished. If several unfinished tasks match, they're
   listed and none is checked off.
+- Counts may touch in a name, as in `Pack [0/1][0%]`.
 - A monthly or yearly date that falls in a shorter month takes its last day, and repeats from that day
   afterward, since the file holds only the one date. So January 31 goes to February 28, then March 28.
 - If `.+` wouldn't give a later date, because the task was done very early, the date moves on by one

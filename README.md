@@ -34,8 +34,8 @@ Build it with `stet build -o agenda`, and try it on a copy of [example.md](examp
 ## Commands
 - `show FILE` prints the agenda. `--tag TAG` keeps the tasks with that tag, and may be repeated.
 - `week FILE` plans seven days from today, or `--days N` from 1 to 366. It takes `--tag` too.
-- `done FILE TASK` checks off a task, named by its line number or a part of its title. A repeating
-  task gets its next date and stays open, unless you add `--final`. `--all` checks off every
+- `done FILE TASK` checks off a task, named by its line number, its whole name or a part of its title.
+  A repeating task gets its next date and stays open, unless you add `--final`. `--all` checks off every
   unfinished task beneath it too.
 - `recount FILE` sets every progress count, after you've edited the file by hand.
 
@@ -46,6 +46,17 @@ printed after the save, so a kill or a disk error just then can lose it.
 Today is the local date, or `--today DATE`. The exit code is 1 for a mistake in the notes or a task
 that can't be checked off, and the file is then unchanged. It's 2 for a wrong command line, or if
 reading or writing fails, and 3 if a change was saved but its summary couldn't be printed.
+
+## Naming a task
+A task's title is its words, without its date, its counts, `[ordered]` or the tags at its end. A whole
+name wins over a part of another task's title. Apart from case and spacing, it's one of these:
+- All that's written after the box, as in `Pack #trip [/] <2027-01-08> #home`.
+- The title, followed by any of the tags and counts on the task's own line, in any order, as in `Pack` or
+  `Pack [0/1] #trip`. A count may be as it's written, or as `show` prints it.
+
+The limit: any other name is only looked for inside titles, so it can pick a longer task. That goes for
+a name with a tag that's passed down from above, with a tag or count more often than the line has it, or
+with the date or `[ordered]` but not the rest of the line.
 
 ## Checking off a task with everything under it
 `done FILE TASK --all` checks off the task and each unfinished one beneath it, at any depth, once and in
@@ -161,11 +172,9 @@ break none of them. An entry is a heading or a list item. Saving and printing ar
   of its own, on its day, or else is counted once, as later or as undated. Its `(again)` rows are on
   just the days of the plan that its later rounds fall on, one a day, and a waiting task has none.
 - **Names.** A number, with or without spaces around it, only ever picks the task on that line.
-  Words only pick a task whose title has them, apart from case and spacing. A whole title wins over a
-  part of one, and a task is never picked if another unfinished one matches equally. The limit: a title
-  leaves out the line's date, counts, `[ordered]` and any tags at its end, so a name that includes
-  those can pick another task. `Email #alice` misses the task `Email #alice`, and picks
-  `Email #alice about the lease` if there is one.
+  Words only pick a task if they're one of its whole names or are in its title. A whole name wins over
+  a part of a title, and a task is never picked if another unfinished one matches equally. Which names
+  with markers count as whole is only tested.
 
 ## What's only tested
 - **Understanding the Markdown:** that every entry and marker is found and nothing in prose, code
@@ -173,7 +182,8 @@ break none of them. An entry is a heading or a list item. Saving and printing ar
   marker, which entry is beneath which, and how titles, tags, `[ordered]` and repeats are read. Also
   that a changed file reads back as the same outline.
 - **Catching slips:** refusing a code block or a comment that's left open, and finding unread dates.
-- **Finding a task:** that a name which fits is accepted, and evening out its case and spacing.
+- **Finding a task:** that a name which fits is accepted, which names with markers are whole, and
+  evening out case and spacing.
 - **What's printed:** the sorting and layout of the agenda and the week, including that each row of
   the plan is printed once under its day. Also the summaries with their old counts, the refusals, and
   the lines that a warning names.

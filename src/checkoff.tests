@@ -1,10 +1,11 @@
 import ./parse
 
+fn find_in(source: Str, name: Str) -> Size { find_task(parse.read(source), source, name) }
+
 fn line_named(name: Str) -> Int {
-  notes = parse.read(
+  source =
     "# Shop\n- [x] Buy\n- [ ] Buy paint\n- [ ] Paint #diy\n- [x] Café\n- [ ] Café\n- [ ] Buy nails"
-  )
-  notes.entries[find_task(notes, name)].line
+  parse.read(source).entries[find_in(source, name)].line
 }
 
 test "a task is named by its line, its title or a part of that" {
@@ -26,16 +27,16 @@ test "a name has to fit exactly one task" {
 }
 
 test "a name that's all digits is never a title, however long it is" {
-  notes = parse.read("- [ ] Track parcel 92001902118300000000")
-  expect find_task(notes, "9200") fails Problem.no_task_on(9200)
-  expect find_task(notes, "92001902118300000000") fails Problem.no_match(_)
-  expect find_task(notes, "parcel 92001902118300000000") == 0
+  source = "- [ ] Track parcel 92001902118300000000"
+  expect find_in(source, "9200") fails Problem.no_task_on(9200)
+  expect find_in(source, "92001902118300000000") fails Problem.no_match(_)
+  expect find_in(source, "parcel 92001902118300000000") == 0
 }
 
 test "a line number with the agenda's padding is still a line number" {
-  notes = parse.read("- [ ] Call Ann\n- [ ] Buy 1 lamp")
-  expect find_task(notes, each("  1", "1 ", "1\r", "\u{a0}1")) == 0
-  expect find_task(notes, " 1 lamp") == 1
+  source = "- [ ] Call Ann\n- [ ] Buy 1 lamp"
+  expect find_in(source, each("  1", "1 ", "1\r", "\u{a0}1")) == 0
+  expect find_in(source, " 1 lamp") == 1
 }
 
 table Title | text: Str {
@@ -73,8 +74,8 @@ fn Named.with_labels(self) -> Text {
 fn Named.is_found_by(self, name: Str) -> Bool {
   task = "- [{if @is_finished { "x" } else { " " }}] {@written()}\n  - [ ] Part\n"
   longer = "- [ ] ``` {name} ``` again\n"
-  notes = parse.read("# Home #home\n" + if @is_first { task + longer } else { longer + task })
-  notes.entries[find_task(notes, name)].due is not none
+  source = "# Home #home\n" + if @is_first { task + longer } else { longer + task }
+  parse.read(source).entries[find_in(source, name)].due is not none
 }
 
 test "a task's whole name never finds a task that only contains it" (task: Named) {
@@ -95,4 +96,18 @@ test "a name with anything more than the task's own labels is only a part of a t
   expect not task.is_found_by("{task.title.text}#alice")
   expect not task.is_found_by("#alice {task.title.text}")
   expect not task.is_found_by("{task.with_labels()}{" [0/1]".repeat(task.uses.size + 1)}")
+}
+
+test "tasks that share a whole name tie, and one that's finished gives way" {
+  source = "- [x] Call #mom\n- [ ] Call #mom #home\n- [ ] Call #home\n- [ ] Call #mom back"
+  expect find_in(source, "call #mom") == 1
+  expect find_in(source, "call #home") fails Problem.several_matches([
+    "line 2: Call", "line 3: Call",
+  ])
+  expect find_in(source, "call #mo") == 3
+}
+
+test "a task with no title is named by its labels, and counts may touch" {
+  source = "- [ ] #trip [/][%] #home\n  - [ ] Pack for the #trip `[/][%] #home` soon"
+  expect find_in(source, each("#trip", "[/][%] #home", "[0%] #trip [/]")) == 0
 }

@@ -135,7 +135,7 @@ pub spec fn same_but_for_counts(before: Entry, after: Entry) -> Bool {
     and every at, count in after.counts { count == Count { ..before.counts[at], text: count.text } }
 }
 
-fn Outline.true_counts(self, at: Size) -> List<Count> {
+pub fn Outline.true_counts(self, at: Size) -> List<Count> {
   require at < @entries.size
   claim show_boxes(result, @entries[at + 1..@entries[at].end])
   claim same_but_for_counts(@entries[at], Entry { ..@entries[at], counts: result })

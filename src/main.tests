@@ -613,3 +613,23 @@ test "a name may have a task's count as show prints it, and some of its tags" wi
     expect read_file("plan.md") == "- [x] {rest}"
   })
 }
+
+test "a no-break or full-width space is a space, and stays in the file" with scenarios {
+  rest = "\u{a0}Call\u{a0}mom\u{3000}#phone\n- [ ] Call mom about the lease\n"
+  with_notes("# Home\u{a0}[0/2]\n- [ ]{rest}", () => {
+    expect run_command("done plan.md 'Call mom'") == CommandResult {
+      stdout: "Checked off line 2: Call mom\nRecounted line 1: Home [1/2] (was [0/2])\n",
+    }
+
+    expect read_file("plan.md") == "# Home\u{a0}[1/2]\n- [x]{rest}"
+    expect run_command("done plan.md 'Call\u{a0}dad'").stderr
+      == "agenda: no task matches \"Call dad\"\n"
+  })
+}
+
+test "a task with a no-break space after its box is on the agenda" with scenarios {
+  with_notes("- [ ]\u{a0}Pay tax <2027-01-05>\n", () => {
+    expect run_command("show plan.md --today 2027-01-07")
+      == CommandResult { stdout: "Overdue\n  1  Tue 2027-01-05  Pay tax\n" }
+  })
+}

@@ -79,8 +79,8 @@
 ### Limits
 - A task in indented code is offered and counted, and one in a quote or after two bullets isn't. Front
   matter is read as outline. One space of indentation makes a subtask.
-- These are prose, with no warning: a tag, a count or `[ordered]` on an item's second line, a box or
-  tag beside a no-break or full-width space, and a heading after a second byte-order mark.
+- These are prose, with no warning: a tag, a count or `[ordered]` on an item's second line, and a
+  heading after a second byte-order mark.
 - Inline code can't wrap to a second line. `--tag a,b` finds nothing.
 - An indented code block that's left open can hide a heading, which looks like a comment in its code.
 - A file whose lines end in CR alone is one line, so its later tasks are missed.

@@ -110,6 +110,12 @@ Headings (`#` to `######`, at the left margin) nest by level, and list items (`-
 | `<2027-01-06 ++1w>` | the same, but skipping the dates up to today |
 | `<2027-01-06 .+1w>` | a date that moves to one interval after today, or on by one interval if that wouldn't be later |
 
+**Spaces.** Any Unicode space, such as a no-break or a full-width one, counts as a space in a name, right
+after a box, and between the words and markers of a heading or an item. It's printed as a plain space,
+and kept in the file. The limit: only a plain space or a tab can indent a line or follow a bullet or the
+`#`s, and only a plain space makes an empty box. With another there, the task is missed with no warning.
+A date with another inside it is refused. A zero-width character isn't a space.
+
 **Your own numbers.** Brackets like a count are just words of the title if a number in them has a
 leading zero, as in `[01/06]`, or if they're on a list item with no box beneath it, as in
 `- [ ] Read chapter [3/12]`. The limit: `# Standup [11/16]` is a count, which is `[0/0]` if the heading

@@ -38,7 +38,7 @@ spec fn is_best_fit(notes: Outline, task: Int, key: Text, in_full: Set<Size>) ->
   }
 }
 
-fn search_key(name: Str) -> Text { unicode.name_key(name.words().list().join(" ")) }
+fn search_key(name: Str) -> Text { unicode.name_key(unicode.words(name).join(" ")) }
 
 // Finds the tasks that the key names along with their markers. It's either all that's written after
 // the box, or the title and some labels.

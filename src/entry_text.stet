@@ -48,7 +48,7 @@ pub fn has_box(text: Str) -> Bool { read_mark(text, 0) is not none }
 fn read_mark(text: Str, at: Size) -> Mark? {
   ['[', sign, ']', ..] = text.bytes else return none
   if sign is not ' ' | 'x' | 'X' { return none }
-  if text.get("[ ]".size) is some(next) and not next.is_space() { return none }
+  if text.bytes.decode_char("[ ]".size) is some((next, _)) and not next.is_space() { return none }
   Mark { at: at + 1, is_checked: sign != ' ' }
 }
 
@@ -83,7 +83,7 @@ fn read_marker(
   end = position + size
 
   // Some editors write [/] in place of a box, for a task that has been started.
-  if position == 0 and text[..end] == "[/]" { return none }
+  if unicode.trim(text[..end]) == "[/]" { return none }
   entry.counts.push(Count { at: at + position, end: at + end, style, text: text[position..end] })
   size
 }
@@ -148,7 +148,7 @@ fn read_due(text: Str, at: Size) -> Due? {
 }
 
 fn read_tag(text: Str, position: Size) -> Text? {
-  if text[position] != '#' or (position > 0 and not text[position - 1].is_space()) { return none }
+  if text[position] != '#' or not markup.follows_space(text, position) { return none }
   unicode.name_key(try tag_name(text[position..]))
 }
 
@@ -167,7 +167,7 @@ fn is_tag_char(char: Char) -> Bool {
 
 // Tags at the end are labels, and are dropped. One among the words is part of the sentence.
 fn tidy_title(text: Str) -> Text {
-  var words = text.words().list()
+  var words = unicode.words(text)
   while words.last() is some(word) and tag_name(word) is some(name) and name.size + 1 == word.size {
     _ = words.pop()
   }

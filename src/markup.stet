@@ -49,7 +49,14 @@ pub fn marker_starts(text: Str, has_marker_shape: fn([u8]) -> Bool) -> Set<Size>
 // A word may start with parentheses.
 fn starts_word(text: Str, at: Size) -> Bool {
   before = text.bytes[..at].find_last_where(byte => byte != '(') else return true
-  text[before].is_space()
+  follows_space(text, before + 1)
+}
+
+// `at` is the start of the text, or comes right after a space of any kind.
+pub fn follows_space(text: Str, at: Size) -> Bool {
+  var before = text[..at].chars
+  last = before.next_back() else return true
+  last.is_space()
 }
 
 // Lists the pairs of square brackets that aren't inside code, another pair or a link's (address).

@@ -1,4 +1,5 @@
 // Why a command stops, when the cause is in the notes or in what was asked of them.
+import unicode
 
 // A task is given here as its `mention`.
 pub type Problem =
@@ -27,7 +28,8 @@ pub fn Problem.message(self) -> Text {
     :bad_date(line) => "line {line}: expected a real date, such as <2027-01-31> or <2027-01-31 +1w>"
     :two_dates(line) => "line {line}: a task can have only one date"
     :no_task_on(line) => "there's no task on line {line}"
-    :no_match(name) => "no task matches \"{name}\""
+    :no_match(name) =>
+      "no task matches \"{unicode.split_where(name, char => char.is_space()).join(" ")}\""
     :several_matches(tasks) => "several tasks match, so give a line number\n  " + tasks.join("\n  ")
     :already_done(task) => "{task} is already checked off"
     :waiting(task, earlier) => "{task} waits for {earlier}"

@@ -633,3 +633,16 @@ test "a task with a no-break space after its box is on the agenda" with scenario
       == CommandResult { stdout: "Overdue\n  1  Tue 2027-01-05  Pay tax\n" }
   })
 }
+
+const budget_notes = "- [ ] Budget [ordered]\n  This has to cover all of\n"
+  + "  2027. Do these [3/12] in turn:\n    - [ ] Ask\n    - [ ] Submit [2/2]\n      - [ ] Sign\n"
+
+test "a sentence that wraps before a year keeps its numbers, and the steps their order"
+    with scenarios {
+  with_notes(budget_notes, () => {
+    expect run_command("done plan.md sign")
+      == CommandResult { exit_code: 1, stderr: "agenda: line 6: Sign waits for line 4: Ask\n" }
+    expect run_command("recount plan.md").exit_code == 0
+    expect read_file("plan.md") == budget_notes.replace("[2/2]", "[0/1]")
+  })
+}

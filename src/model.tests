@@ -63,10 +63,11 @@ table Tag  | text: Str {
   work     | " #work"
 }
 
-// The line that follows each row.
+// The lines that follow each row. Three dots stand for just enough spaces to be indented under it.
 table Filler | text: Str {
   blank      | ""
   prose      | "Some [9/9] thoughts, é #home <2027-99-99>  "
+  wrapped    | "Not until\n...2027. It's [9/9] #home"
   code       | "```\n# Code [0/9]\n- [ ] not a task\n```"
   comment    | " <!--\n# Dropped [0/9]\n```\n- [ ] Paint <2027-01-05 +1d> -->"
 }
@@ -108,8 +109,13 @@ fn is_beneath(rows: [Row], at: Int, above: Int) -> Bool {
 // A crowded heading comes right after any comment or code block, but needs a blank line after
 // prose.
 fn prefix(rows: [Row], at: Int) -> Text {
-  follows_prose = at > 0 and rows[at - 1].filler == :prose
+  follows_prose = at > 0 and rows[at - 1].filler is :prose | :wrapped
   if rows[at].level == :crowded and follows_prose { "\n" } else { rows[at].level.prefix }
+}
+
+fn Row.filler_text(self) -> Text {
+  margin = @level.prefix.bytes.span(ascii_set(" \t")).utf8_lossy()
+  @filler.text.replace("...", "{margin} ")
 }
 
 fn line_of(rows: [Row], at: Int) -> Int {
@@ -196,7 +202,7 @@ fn file_text(rows: [Row], counts: [Text], newline: Str, moved: [(Int, Today)] = 
     }
 
     text.add("{prefix(rows, at)}{row.tick.text}{row_text(rows, at, counts[at], day)}\n")
-    text.add("{row.level.underline}{row.filler.text}\n")
+    text.add("{row.level.underline}{row.filler_text()}\n")
   }
 
   text.replace("\n", newline)

@@ -276,3 +276,48 @@ test "only prose at the margin, starting a paragraph and over a bare underline, 
     }
   }
 }
+
+// What comes before a line, whether that ends with prose or an item's line, and the indentation of
+// the innermost item that's still open.
+table Lead         | text: Str           | has_words: Bool | open_item: Int? {
+  nothing          | ""                  | false           | none
+  heading          | "# [ ] a\n"         | false           | none
+  underlined       | "[ ] a\n===\n"      | false           | none
+  dashed           | "a\n---\n"          | false           | none
+  code             | "a\n```\n```\n"     | false           | none
+  comment          | "- a\n<!-- b -->\n" | false           | 0
+  blank            | "- a\n\n"           | false           | 0
+  prose            | "# [ ] a\nb\n"      | true            | none
+  stray_signs      | "# a\n===\n"        | true            | none
+  other_year       | "a\n2026. b\n"      | true            | none
+  after_list       | "- a\n\nb\n"        | true            | none
+  item             | "999. [ ] a\n"      | true            | 0
+  item_prose       | "- [ ] a\nb\n"      | true            | 0
+  second_paragraph | "- a\n\n  b\n"      | true            | 0
+  subitem          | "- a\n  - [ ] b\n"  | true            | 2
+}
+
+test "a numbered line is prose just if it's a year that goes on from words, and ends no item" {
+  (lead, indent) = (each(Lead.all), each(0..=3))
+  may_wrap = lead.has_words and indent > (lead.open_item else -1)
+  for number in ["1.", "999)", "1000.", "2027)", "0042.", "20270."] {
+    for words in [
+      "",
+      " Due <2027/01/05> [3/12] #a",
+      " [ ] b",
+      " [X]\u{a0}b",
+      " [/] b",
+      " ~~~\n~~~",
+    ] {
+      is_prose = may_wrap and number.size == 5 and words is not " [ ] b" | " [X]\u{a0}b"
+      [found, expected] = [number, if is_prose { "years" } else { "*" }].map(start => {
+        line = "{" ".repeat(indent)}{start}{words}"
+        closing = if is_prose and words.has('~') { "\n~~~" } else { "" }
+        read("{lead.text}{line}{closing}\n        - [ ] c")
+      }) else panic("two files")
+
+      expect found.entries.map(without_places) == expected.entries.map(without_places)
+      expect found.unread_dates == expected.unread_dates
+    }
+  }
+}

@@ -137,6 +137,11 @@ more `=` (level 1) or `-` (level 2) at the margin. Its markers work as on any he
 to be first in the file or right after a blank line, a comment or a fenced code block, so one that wraps
 is prose.
 
+**A sentence that wraps before a year.** A line like `2027. Do these in turn:`, with four digits and no
+box, is prose if it comes right after prose or an item's line. The limit: it's still an item if it would
+end one, as `1000.` does after `999.`, so indent it under its task. Other numbers always make items, and
+so does a year that's right after a blank line, a heading, a comment or a code block.
+
 **Dates that aren't read.** If an unfinished task has no date, `show` and `week` warn of each line
 that has `<`, four digits, one of `-`, `/` or `.`, and a digit, outside inline code. It looks at the task's own line
 and the prose after it, up to a blank line or the next heading or item. The task stays undated. The

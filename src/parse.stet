@@ -10,9 +10,20 @@ const byte_order_mark = "\u{feff}"
 const tab_width = 4
 const code_indent = 4
 const deepest_heading = 6
+const year_digits = 4
 
 // A line, and the offset in the file at which it starts.
 data Line { number: Size, at: Size, text: Str }
+
+// What a line is, which can depend on the kind of the one before it.
+type Kind =
+  | blank
+  | block  // a line of a comment, or one after a code block's opening fence
+  | prose
+  | item(start: Size)
+  | heading(level: Int, start: Size)
+  | underlined_heading(level: Int)
+  | underline
 
 // An entry that later lines may still be beneath. It ends at a line of the same or a lower level.
 data Unclosed { index: Size, level: Int }
@@ -42,7 +53,7 @@ pub fn read(source: Str) -> Outline {
   lines = lines_of(source)
   var builder = Builder {}, follows_blank = false
   var fence: Fence? = none, comment_line: Size? = none
-  var after_block: Size? = none  // The index of the line after the latest code block or comment.
+  var previous = Kind.blank
   var unread_dates = List<Size>(), is_in_undated_task = false
   for index, line in lines {
     invariant every entry in builder.entries {
@@ -56,18 +67,20 @@ pub fn read(source: Str) -> Outline {
       if open.hides_task(lines, index) { fail Problem.hidden_task(open.line, line.number) }
       if open.hides_fence(line) { fail Problem.hidden_fence(open.line, line.number) }
       if open.is_closed_by(line.text) { fence = none }
-      after_block = index + 1
+      previous = :block
       continue
     }
 
     if comment_line is not none or line.text.trim_start().starts_with("<!--") {
       comment_line = if line.text.contains("-->") { none } else { comment_line else line.number }
-      after_block = index + 1
+      previous = :block
       continue
     }
 
-    fence = opening_fence(line)
-    if entry_start(lines, index, follows_block: after_block == index) is some((level, start)) {
+    is_wrapped = previous is :prose | :item(_) and builder.wraps_before_year(line.text)
+    kind = if is_wrapped { Kind.prose } else { kind_of(lines, index, previous) }
+    if not is_wrapped { fence = opening_fence(line) }
+    if entry_start(line.text, kind) is some((level, start)) {
       builder.add(level, line, start)
       added = builder.entries[builder.entries.size - 1]
       is_in_undated_task = added.is_open() and added.due is none
@@ -81,6 +94,7 @@ pub fn read(source: Str) -> Outline {
     }
 
     follows_blank = line.text.is_blank()
+    previous = kind
   }
 
   // Carrying on would silently hide every task below the one that was left open.
@@ -158,8 +172,18 @@ fn Fence.hides_fence(self, line: Line) -> Bool {
 // Guessing wrong would either rewrite the code or hide the task.
 fn Fence.hides_task(self, lines: [Line], index: Size) -> Bool {
   text = lines[index].text
-  (_, start) = entry_start(lines, index, follows_block: false) else return false
+  previous = if lines[index - 1].text.is_blank() { Kind.blank } else { Kind.prose }
+  (_, start) = entry_start(text, kind_of(lines, index, previous)) else return false
   indent(text) < @column and entry_text.has_box(text[start..])
+}
+
+// The line looks like an item, but its number could be a year in a sentence, since it has no box
+// and wouldn't end an item.
+fn Builder.wraps_before_year(self, text: Str) -> Bool {
+  if text.trim_start().bytes.skip(0, digits) != year_digits { return false }
+  start = item_start(text) else return false
+  ends_item = @unclosed.last() is some(last) and last.level >= item_level(text)
+  not ends_item and not entry_text.has_box(text[start..])
 }
 
 fn Builder.add(edit self, level: Int, line: Line, start: Size) {
@@ -214,16 +238,35 @@ fn width(start: [u8]) -> Int {
   column
 }
 
-// If this line is a heading or a list item, returns its level and where its words start.
-fn entry_start(lines: [Line], index: Size, follows_block: Bool) -> (Int, Size)? {
+fn kind_of(lines: [Line], index: Size, previous: Kind) -> Kind {
   text = lines[index].text
-  if heading_start(text) is some(start) { return (text.bytes.skip(0, "#"), start) }
-  if item_start(text) is some(start) { return (item_level(text), start) }
+  if previous is :underlined_heading(_) { return :underline }
+  if heading_start(text) is some(start) { return :heading(text.bytes.skip(0, "#"), start) }
+  if item_start(text) is some(start) { return :item(start) }
+  if previous is :blank | :block and underlined_level(lines, index) is some(level) {
+    return :underlined_heading(level)
+  }
+
+  if text.is_blank() { :blank } else { :prose }
+}
+
+// If this line is a heading or a list item, returns its level and where its words start.
+fn entry_start(text: Str, kind: Kind) -> (Int, Size)? {
+  match kind {
+    :item(start) => (item_level(text), start)
+    :heading(level, start) => (level, start)
+    :underlined_heading(level) => (level, 0)
+    :blank | :block | :prose | :underline => none
+  }
+}
+
+// If this line is prose at the margin and the next one underlines it, returns the level.
+fn underlined_level(lines: [Line], index: Size) -> Int? {
+  text = lines[index].text
   level = try underline_level(try lines.get(index + 1)?.text)
   is_prose =
     not text.is_empty() and underline_level(text) is none and opening_fence(lines[index]) is none
-  starts_paragraph = index == 0 or follows_block or lines[index - 1].text.is_blank()
-  if is_prose and starts_paragraph and indent(text) == 0 { (level, 0) } else { none }
+  if is_prose and indent(text) == 0 { level } else { none }
 }
 
 fn underline_level(text: Str) -> Int? {

@@ -646,3 +646,27 @@ test "a sentence that wraps before a year keeps its numbers, and the steps their
     expect read_file("plan.md") == budget_notes.replace("[2/2]", "[0/1]")
   })
 }
+
+test "a dividing line isn't a step, and ends the items that it isn't under" with scenarios {
+  notes = "# Shed [ordered]\n* * *\n  - [ ] Base\n- - -\n  - [ ] Walls\n# Other\n"
+    + "- [ ] File the return for\n  2026. It is due <2027-01-05>\n  2025. [ ] Amend\n---\n"
+    + "  - [ ] Pay tax\n999. Old\n1000. New\n      - [ ] Sort\n"
+  stdout = """
+    Anytime
+       3  Base  (Shed)
+       7  File the return for  (Other)
+       9  Amend  (Other > File the return for)
+      11  Pay tax  (Other)
+      14  Sort  (Other > New)
+
+    Waiting
+       5  Walls  (Shed)
+            waits for line 3: Base
+
+    """
+  advice = "this date isn't read. Write it like <2027-01-31>, on the task's first line\n"
+  with_notes(notes, () => {
+    expect run_command("show plan.md")
+      == CommandResult { stdout, stderr: "agenda: line 8: {advice}" }
+  })
+}

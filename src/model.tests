@@ -68,6 +68,7 @@ table Filler | text: Str {
   blank      | ""
   prose      | "Some [9/9] thoughts, é #home <2027-99-99>  "
   wrapped    | "Not until\n...2027. It's [9/9] #home"
+  divider    | "...* * *"
   code       | "```\n# Code [0/9]\n- [ ] not a task\n```"
   comment    | " <!--\n# Dropped [0/9]\n```\n- [ ] Paint <2027-01-05 +1d> -->"
 }
@@ -107,10 +108,10 @@ fn is_beneath(rows: [Row], at: Int, above: Int) -> Bool {
 }
 
 // A crowded heading comes right after any comment or code block, but needs a blank line after
-// prose.
+// prose or a dividing line.
 fn prefix(rows: [Row], at: Int) -> Text {
-  follows_prose = at > 0 and rows[at - 1].filler is :prose | :wrapped
-  if rows[at].level == :crowded and follows_prose { "\n" } else { rows[at].level.prefix }
+  needs_blank = at > 0 and rows[at - 1].filler is :prose | :wrapped | :divider
+  if rows[at].level == :crowded and needs_blank { "\n" } else { rows[at].level.prefix }
 }
 
 fn Row.filler_text(self) -> Text {

@@ -287,6 +287,7 @@ table Lead         | text: Str           | has_words: Bool | open_item: Int? {
   code             | "a\n```\n```\n"     | false           | none
   comment          | "- a\n<!-- b -->\n" | false           | 0
   blank            | "- a\n\n"           | false           | 0
+  divider          | "- a\n  - - -\n"    | false           | 0
   prose            | "# [ ] a\nb\n"      | true            | none
   stray_signs      | "# a\n===\n"        | true            | none
   other_year       | "a\n2026. b\n"      | true            | none
@@ -320,4 +321,67 @@ test "a numbered line is prose just if it's a year that goes on from words, and 
       expect found.unread_dates == expected.unread_dates
     }
   }
+}
+
+table Sign   | text: Str {
+  star       | "*"
+  dash       | "-"
+  underscore | "_"
+}
+
+table Gap  | text: Str {
+  nothing  | ""
+  space    | " "
+  wide     | "  \t"
+  no_break | "\u{a0}"
+}
+
+type Indent = Int where 0 <= it <= 5
+
+// Each gap follows a sign.
+data Divider { indent: Indent, sign: Sign, gaps: [Gap; 3], more: List<Gap> }
+
+fn Divider.text(self) -> Text {
+  signs = (@gaps[..] + @more).map(gap => "{@sign.text}{gap.text}").join("")
+  "{" ".repeat(@indent)}{signs}\n"
+}
+
+test "a dividing line is no entry, and ends the same items as a new paragraph would" (
+  tasks: List<(Divider?, Indent)>,
+) {
+  var divided = "# List\n", expected = "# List\n"
+  for (divider, indent) in tasks {
+    if divider is some(line) {
+      divided.add(line.text())
+      expected.add("\n{" ".repeat(line.indent)}Thinking.\n")
+    }
+
+    divided.add("{" ".repeat(indent)}- [ ] Task\n")
+    expected.add("{" ".repeat(indent)}- [ ] Task\n")
+  }
+
+  expect read(divided).entries.map(without_places) == read(expected).entries.map(without_places)
+}
+
+test "a dividing line is never an underlined heading" (divider: Divider) {
+  expect paths(divider.text() + each("===", "---")).is_empty()
+}
+
+test "it takes three of one sign, and nothing else, to divide" {
+  for item in ["- -", "* * -", "+ + +", "- - - a", "1. ---"] {
+    expect read("{item}\n  - b").entries.map(entry => entry.end) == [2, 2]
+  }
+
+  for prose in ["--", "__", "-*-", "===", "+++", "***a***", "\u{a0}***"] {
+    expect paths("- a\n{prose}\n  - b") == ["a", "a/b"]
+  }
+}
+
+test "only dashes with no spaces underline the prose above them" {
+  expect paths("a\n" + each("- - -", "***", "___")).is_empty()
+  expect paths("***\na\n===").is_empty()
+}
+
+test "a dividing line doesn't hide an unread date" {
+  expect read("- [ ] a\n{each("---", "  * * *")}\n  <2027-01-05>").unread_dates == [3]
 }

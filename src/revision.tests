@@ -8,7 +8,7 @@ const line_starts = ["\n", "\n- ", "\n  - [ ] ", "\n\t* [ ] ", "\n# ", "\n## [ ]
 const markers = ["[/]", "[%]", "[3/4]", " [10/10]", " [100%]", "[ordered]", "[ ]", "[X] "]
 const dates = ["<2027-01-06", " +1w>", "2027-01-06", "<2027-01-06>", "<2027-01-06 +1w>"]
 const signs = ["[", "]", "/", "%", "1", "(", ")", "\\", "`", "```", "#", "é", "<", ">"]
-const blocks = ["\n\n", "\n===\n", "\n---\n", "\n<!--", "-->", "\n  2027. "]
+const blocks = ["\n\n", "\n===\n", "\n---\n", "\n<!--", "-->", "\n  2027. ", "\n* * *"]
 const spaces = ["\r", " ", "\t", "\u{a0}", "\u{3000}", "\u{feff}"]
 
 table Opening | text: Str {

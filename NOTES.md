@@ -25,6 +25,7 @@
 13. It's all or nothing: either each of those that's unfinished is checked off exactly once, or my file
     is unchanged.
 14. A task's whole name never checks off a task that only contains it.
+15. Prose and dividing lines are never rewritten or taken for steps.
 
 ## Other rules
 - The notation is Markdown, with the additions in README.md. A list is ordered only if its parent says
@@ -36,7 +37,7 @@
   task that's inside a block but to the left of its fence is refused, as a sign that it was left open.
 - A date on a line with no box is prose, and dates pass between tasks only in `week`.
 - `show` and `week` warn of unread dates in the whole file, whatever `--tag` keeps. A comment or a code
-  block between a task and its prose is passed over, unless it has a blank line.
+  block between a task and its prose is passed over, unless it has a blank line. So is a dividing line.
 - A tab indents to the next fourth column. A paragraph after a blank line ends the items that it isn't
   indented under. Quotes have no special meaning.
 - An underline may end with spaces. A line that looks like one is never a heading itself.

@@ -140,7 +140,11 @@ is prose.
 **A sentence that wraps before a year.** A line like `2027. Do these in turn:`, with four digits and no
 box, is prose if it comes right after prose or an item's line. The limit: it's still an item if it would
 end one, as `1000.` does after `999.`, so indent it under its task. Other numbers always make items, and
-so does a year that's right after a blank line, a heading, a comment or a code block.
+so does a year that's right after a blank line, a heading, a dividing line, a comment or a code block.
+
+**Dividing lines.** Three or more of one of `*`, `-` and `_`, with any spaces and nothing else, are never
+an item or a heading. They end the items that they aren't indented under, but never a heading. The limit:
+where `---` can underline the prose above it, that's what it does.
 
 **Dates that aren't read.** If an unfinished task has no date, `show` and `week` warn of each line
 that has `<`, four digits, one of `-`, `/` or `.`, and a digit, outside inline code. It looks at the task's own line

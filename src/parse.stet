@@ -20,6 +20,7 @@ type Kind =
   | blank
   | block  // a line of a comment, or one after a code block's opening fence
   | prose
+  | divider
   | item(start: Size)
   | heading(level: Int, start: Size)
   | underlined_heading(level: Int)
@@ -84,8 +85,8 @@ pub fn read(source: Str) -> Outline {
       builder.add(level, line, start)
       added = builder.entries[builder.entries.size - 1]
       is_in_undated_task = added.is_open() and added.due is none
-    } else if follows_blank and not line.text.is_blank() {
-      // A new paragraph ends the items that it isn't indented under.
+    } else if kind == :divider or (follows_blank and not line.text.is_blank()) {
+      // A dividing line or a new paragraph ends the items that it isn't indented under.
       builder.close(item_level(line.text))
     }
 
@@ -241,6 +242,7 @@ fn width(start: [u8]) -> Int {
 fn kind_of(lines: [Line], index: Size, previous: Kind) -> Kind {
   text = lines[index].text
   if previous is :underlined_heading(_) { return :underline }
+  if is_divider(text) { return :divider }
   if heading_start(text) is some(start) { return :heading(text.bytes.skip(0, "#"), start) }
   if item_start(text) is some(start) { return :item(start) }
   if previous is :blank | :block and underlined_level(lines, index) is some(level) {
@@ -256,7 +258,7 @@ fn entry_start(text: Str, kind: Kind) -> (Int, Size)? {
     :item(start) => (item_level(text), start)
     :heading(level, start) => (level, start)
     :underlined_heading(level) => (level, 0)
-    :blank | :block | :prose | :underline => none
+    :blank | :block | :prose | :divider | :underline => none
   }
 }
 
@@ -276,6 +278,15 @@ fn underline_level(text: Str) -> Int? {
     '-' => 2
     else => none
   }
+}
+
+// Three or more of one sign, with any spaces among them.
+fn is_divider(text: Str) -> Bool {
+  signs = text[text.bytes.skip(0, blanks)..]
+  sign = signs.chars.first() else return false
+  sign is '*' | '-' | '_'
+    and signs.chars.all(char => char == sign or char.is_space())
+    and signs.bytes.count(byte => Char(byte) == sign) >= 3
 }
 
 // If this line is a heading with #s, returns where its words start.

@@ -670,3 +670,13 @@ test "a dividing line isn't a step, and ends the items that it isn't under" with
       == CommandResult { stdout, stderr: "agenda: line 8: {advice}" }
   })
 }
+
+test "a link to a dated file is no date" with scenarios {
+  link = "[minutes](<2027-01-04 Team meeting.md>)"
+  with_notes("- [ ] Read {link} <2027-01-08>\n- [ ] File [scan](<2027-01-04>)\n", () => {
+    expect run_command("show plan.md --today 2027-01-07") == CommandResult {
+      stdout: "Upcoming\n  1  Fri 2027-01-08  Read {link}\n\n"
+        + "Anytime\n  2  File [scan](<2027-01-04>)\n",
+    }
+  })
+}

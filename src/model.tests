@@ -55,6 +55,7 @@ table Words | text: Str {
   numbered  | "Tâche"
   paint     | "Paint"
   buy_paint | "Buy paint"
+  link      | "See [it](<2027-01-04 +1w>)"
 }
 
 table Tag  | text: Str {

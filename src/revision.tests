@@ -7,7 +7,7 @@ const digits = ascii_set("0123456789")
 const line_starts = ["\n", "\n- ", "\n  - [ ] ", "\n\t* [ ] ", "\n# ", "\n## [ ] ", "\n1. [x] "]
 const markers = ["[/]", "[%]", "[3/4]", " [10/10]", " [100%]", "[ordered]", "[ ]", "[X] "]
 const dates = ["<2027-01-06", " +1w>", "2027-01-06", "<2027-01-06>", "<2027-01-06 +1w>"]
-const signs = ["[", "]", "/", "%", "1", "(", ")", "\\", "`", "```", "#", "é", "<", ">"]
+const signs = ["[", "]", "/", "%", "1", "(", ")", "\\", "`", "```", "#", "é", "<", ">", "[a]("]
 const blocks = ["\n\n", "\n===\n", "\n---\n", "\n<!--", "-->", "\n  2027. ", "\n* * *"]
 const spaces = ["\r", " ", "\t", "\u{a0}", "\u{3000}", "\u{feff}"]
 
@@ -349,4 +349,73 @@ test "another space doesn't indent, follow a bullet, or count inside a box or a 
 
   expect parse.read("- [ ] a <2027-01-06{gap}+1w>") fails Problem.bad_date(1)
   expect parse.read("- {gap}[/] Begun\n  - [ ] a").entries[0].counts.is_empty()
+}
+
+// Ways to start a link, up to its address.
+table Link | text: Str {
+  plain    | "[a]("
+  image    | "![]("
+  joined   | "see[a [b] c]("
+  code     | "[`]`]("
+  escaped  | "[a\\\\]("
+  numbers  | "[1/2]("
+}
+
+// What an address may be made of. Elsewhere, each would be a marker or a mistake, or would hide
+// one.
+table Piece | text: Str {
+  date      | "2027-01-04"
+  repeat    | "2027-01-04 +1w"
+  slashes   | "2027/01/04"
+  name      | " Team é.md"
+  count     | " [2/5] "
+  ordered   | " [ordered] "
+  tag       | " #draft "
+  opening   | "("
+  closing   | ")"
+  bracket   | "]"
+  backtick  | "`"
+  escapes   | "\\>\\<"
+}
+
+fn links_of(links: [(Link, List<Piece>)]) -> Text {
+  links
+    .map(((link, pieces)) => " {link.text}<{pieces.map(piece => piece.text).join("")}>)")
+    .join("")
+}
+
+test "a link's address stays in the title, and is never read, rewritten or warned of" (
+  before: List<(Link, List<Piece>)>,
+  after: List<(Link, List<Piece>)>,
+) {
+  (first, last) = (links_of(before), links_of(after))
+  undated = parse.read("- [ ] Read{first}{last}\n  and{first}{last}\n  - [ ] a")
+  task = undated.entries[0]
+  expect task.title == "Read{first}{last}".words().list().join(" ")
+  expect task.due is none
+    and task.counts.is_empty()
+    and task.tags.is_empty()
+    and not task.is_ordered
+  expect undated.unread_dates.is_empty()
+
+  // The markers around the links still work.
+  source = "- [ ] Read{first} [/] <2027-01-06 +1w>{last}\n  - [ ] a"
+  expect check_off_line(source, 1, is_all: true).text
+    == "- [ ] Read{first} [1/1] <2027-01-13 +1w>{last}\n  - [x] a"
+  expect parse.read("- [ ] Read\n {first} <2027-01-06>{last}").unread_dates == [2]
+}
+
+test "angle brackets that aren't right after a link's ]( are still a date" {
+  start =
+    each("(", "a](", "[a\\](", "\\[a](", "`[`a](", "[a] (", "[a]( ", "[a](b ", "[a](<b) ", "[a]")
+  expect parse.read("- [ ] Pay {start}<2027-01-04>)").entries[0].due is not none
+  expect parse.read("- [ ] Pay {start}<2027/01/04>)").unread_dates == [1]
+}
+
+test "an address that's never closed can't hide the date after it" {
+  expect parse.read("- [ ] [a](<2027-01-04 b.md) <2027-01-08>") fails Problem.bad_date(1)
+}
+
+test "a link in a task's prose may have wrapped before its address" {
+  expect parse.read("- [ ] Read [the\n  minutes](<2027-01-04 a.md>)").unread_dates.is_empty()
 }

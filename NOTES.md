@@ -25,7 +25,7 @@
 13. It's all or nothing: either each of those that's unfinished is checked off exactly once, or my file
     is unchanged.
 14. A task's whole name never checks off a task that only contains it.
-15. Prose and dividing lines are never rewritten or taken for steps.
+15. Prose, dividing lines and links' addresses are never rewritten or taken for steps.
 
 ## Other rules
 - The notation is Markdown, with the additions in README.md. A list is ordered only if its parent says
@@ -50,6 +50,7 @@
   space, `x` or `X` makes a box.
 - The user's own numbers aren't a marker, so nor are brackets that touch them, as in `[01/06][/]`. On
   an item with no box beneath it, `[/]` and `[%]` are words too.
+- A `#word` in a link's `<address>` isn't a tag. In a task's prose, a link may start on an earlier line.
 - A backtick or a square bracket after a backslash is plain text.
 - A count leaves out its own line's box. A percentage is rounded down, and is 0 if there are no boxes.
 - `done` sets the counts above each task that it checks off. It leaves a wrong count elsewhere, even

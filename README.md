@@ -146,10 +146,16 @@ so does a year that's right after a blank line, a heading, a dividing line, a co
 an item or a heading. They end the items that they aren't indented under, but never a heading. The limit:
 where `---` can underline the prose above it, that's what it does.
 
+**Links to dated files.** Angle brackets right after a link's `](` are its address, as in
+`[minutes](<2027-01-04 Team meeting.md>)`. They stay in the title, and nothing in them is a date or another
+marker. The limit: they have to come right after the `](`, and close on that line before any other `<`.
+Otherwise they're taken for a date if they start like one, as `<2231-orders@example.com>` is.
+
 **Dates that aren't read.** If an unfinished task has no date, `show` and `week` warn of each line
-that has `<`, four digits, one of `-`, `/` or `.`, and a digit, outside inline code. It looks at the task's own line
-and the prose after it, up to a blank line or the next heading or item. The task stays undated. The
-limit: there's no warning for `<01/05/2027>`, for a date with no `<`, or for one on a bullet of its own.
+that has `<`, four digits, one of `-`, `/` or `.`, and a digit, outside inline code and links'
+addresses. It looks at the task's own line and the prose after it, up to a blank line or the next heading
+or item. The task stays undated. The limit: there's no warning for `<01/05/2027>`, for a date with no `<`,
+or for one on a bullet of its own.
 
 ## What's proved
 These rules hold for every file, as the program reads it. They don't say that it's read as you meant.

@@ -1,7 +1,7 @@
 // Reads what a heading or a list item says: its box, its title and the markers among its words.
 import time { Date }
 import unicode
-import ./markup
+import ./markup { Brackets }
 import ./outline { Due, Entry, Mark }
 import ./places
 import ./problem { Problem }
@@ -18,7 +18,8 @@ pub fn read(text: Str, at: Size, line: Size, end: Size, may_count: Bool = true) 
   claim if succeeds { places.is_written_in(result, text, at) }
   claim if succeeds and not may_count { result.counts.is_empty() }
 
-  markers = markup.marker_starts(text, pair => {
+  brackets = Brackets(text)
+  markers = brackets.marker_starts(text, pair => {
     pair == ordered or (may_count and count_shape(pair) is not none)
   })
 
@@ -26,7 +27,7 @@ pub fn read(text: Str, at: Size, line: Size, end: Size, may_count: Bool = true) 
   var title = "", kept_from = if entry.mark is none { 0 } else { "[ ]".size }
   var position = kept_from
   while position < text.size {
-    if markup.end_of_literal(text, position) is some(after) {
+    if brackets.end_of_verbatim(text, position) is some(after) {
       position = after
     } else if read_marker(edit entry, text, position, at, markers) is some(size) {
       title.add(text[kept_from..position])
@@ -118,18 +119,25 @@ fn looks_like_date(text: [u8]) -> Bool {
   text is ['<', _, _, _, _, '-', ..] and text[1..5].all(byte => byte.is_digit())
 }
 
-// Outside inline code, the text has something that starts like <2027-0, <2027/0 or <2027.0.
-pub fn mentions_date(text: Str) -> Bool {
+// Outside inline code and links' addresses, the line has something that starts like <2027-0,
+// <2027/0 or <2027.0.
+pub fn mentions_date(text: Str, is_prose: Bool) -> Bool {
   if not text.has('<') { return false }  // Most lines stop here, which is much quicker.
 
+  brackets = Brackets(text, may_be_wrapped: is_prose)
   var position = 0
   while position < text.size {
+    if brackets.end_of_verbatim(text, position) is some(after) {
+      position = after
+      continue
+    }
+
     rest = text.bytes[position..]
     if rest is ['<', _, _, _, _, '-' | '/' | '.', '0'..='9', ..] and rest.skip(1, digits) == 5 {
       return true
     }
 
-    position = markup.end_of_literal(text, position) else (position + 1)
+    position += 1
   }
 
   false

@@ -2,8 +2,22 @@
 
 data Span { at: Size, end: Size }
 
+// The brackets on a line.
+pub type Brackets {
+  // The pairs of square ones that aren't inside code, another pair or a link's (address).
+  outermost: List<Span>,
+  // Where each link's <address> ends, by where it starts.
+  addresses: Map<Size, Size>,
+}
+
+// If inline code, an escaped sign or a link's <address> starts at `position`, returns where it
+// ends.
+pub fn Brackets.end_of_verbatim(self, text: Str, position: Size) -> Size? {
+  if text[position] == '<' { @addresses.get(position) } else { end_of_literal(text, position) }
+}
+
 // If inline code or an escaped sign starts at `position`, returns where it ends.
-pub fn end_of_literal(text: Str, position: Size) -> Size? {
+fn end_of_literal(text: Str, position: Size) -> Size? {
   match text.bytes[position..] {
     ['`', ..] => end_of_code(text, position)
     ['\\', '\\' | '`' | '[' | ']', ..] => position + 2
@@ -26,12 +40,12 @@ fn end_of_code(text: Str, start: Size) -> Size {
 
 // Returns where each marker starts. Brackets that touch are judged together, since [1/2][50%] is
 // two counts but [1/2][label] is a link.
-pub fn marker_starts(text: Str, has_marker_shape: fn([u8]) -> Bool) -> Set<Size> {
+pub fn Brackets.marker_starts(self, text: Str, has_marker_shape: fn([u8]) -> Bool) -> Set<Size> {
   claim every at in result {
     any end in at..=text.size { has_marker_shape(text.bytes[at..end]) }
   }
 
-  spans = outermost_brackets(text)
+  spans = @outermost
   var starts = Set<Size>(), first = 0
   for last, span in spans {
     if spans.get(last + 1)?.at == span.end { continue }
@@ -59,10 +73,11 @@ pub fn follows_space(text: Str, at: Size) -> Bool {
   last.is_space()
 }
 
-// Lists the pairs of square brackets that aren't inside code, another pair or a link's (address).
-fn outermost_brackets(text: Str) -> List<Span> {
+// A line that `may_be_wrapped` can begin in the middle of a link's words.
+pub fn Brackets.new(text: Str, may_be_wrapped: Bool = false) -> Brackets {
   var spans = List<Span>(), brackets = List<Size>(), parentheses = List<Size>()
-  var position = 0
+  var addresses = Map<Size, Size>(), position = 0
+  if may_be_wrapped { brackets.push(0) }
   while position < text.size {
     if end_of_literal(text, position) is some(end) {
       position = end
@@ -79,13 +94,31 @@ fn outermost_brackets(text: Str) -> List<Span> {
         parentheses.push(position)
       }
       ')' => if parentheses.pop() is some(at) { drop_after(edit spans, at) }
+      '<' => if spans.last()?.end == position - 1
+          and text[position - 1] == '('
+          and end_of_address(text, position) is some(end) {
+        addresses[position] = end
+        position = end
+        continue
+      }
       else => {}
     }
 
     position += 1
   }
 
-  spans
+  Brackets { outermost: spans, addresses }
+}
+
+// As in Markdown, an address can't hold another <, so one that's left open never takes in a date.
+fn end_of_address(text: Str, start: Size) -> Size? {
+  var position = start + 1
+  while position < text.size and text[position] != '<' {
+    if text[position] == '>' { return position + 1 }
+    position += if text[position] == '\\' { 2 } else { 1 }
+  }
+
+  none
 }
 
 fn drop_after(edit spans: List<Span>, at: Size) {

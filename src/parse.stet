@@ -90,7 +90,9 @@ pub fn read(source: Str) -> Outline {
       builder.close(item_level(line.text))
     }
 
-    if is_in_undated_task and fence is none and entry_text.mentions_date(line.text) {
+    if is_in_undated_task
+        and fence is none
+        and entry_text.mentions_date(line.text, is_prose: kind == :prose) {
       unread_dates.push(line.number)
     }
 

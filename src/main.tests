@@ -680,3 +680,27 @@ test "a link to a dated file is no date" with scenarios {
     }
   })
 }
+
+test "a waiting step and a ready one have their true counts, and the file keeps its own"
+    with scenarios {
+  with_notes(budget_notes, () => {
+    expect run_command("done plan.md submit") == CommandResult {
+      exit_code: 1,
+      stderr: "agenda: line 5: Submit [0/1] waits for line 4: Ask\n",
+    }
+
+    expect run_command("done plan.md ask") == CommandResult {
+      stdout: "Checked off line 4: Ask\nNow ready: line 5: Submit [0/1]\nNow ready: line 6: Sign\n",
+      stderr: "agenda: progress is out of date on line 5. `agenda recount` updates it\n",
+    }
+
+    expect read_file("plan.md") == budget_notes.replace("[ ] Ask", "[x] Ask")
+  })
+}
+
+test "a refusal of done --all counts the boxes as they still are" with scenarios {
+  with_notes("- [ ] Log [2/2] <9999-12-31 +1d>\n  - [ ] Sign\n", () => {
+    expect done_all("log").stderr
+      == "agenda: line 1: Log [0/1] can't repeat after the year 9999. --final finishes it\n"
+  })
+}

@@ -212,9 +212,7 @@ fn file_text(rows: [Row], counts: [Text], newline: Str, moved: [(Int, Today)] = 
 
 fn title(rows: [Row], at: Int) -> Text { "{words(rows, at)} {true_count(rows, at)}".trim() }
 
-fn mention(rows: [Row], counts: [Text], at: Int) -> Text {
-  "line {line_of(rows, at)}: {words(rows, at)} {counts[at]}".trim()
-}
+fn mention(rows: [Row], at: Int) -> Text { "line {line_of(rows, at)}: {title(rows, at)}" }
 
 fn tags(rows: [Row], at: Int) -> Text {
   var text = ""
@@ -365,7 +363,7 @@ fn date_warnings(rows: [Row]) -> Text {
 
 fn recounted_lines(rows: [Row], was: [Text], now: [Text]) -> Text {
   changed = indexes(rows).filter(at => was[at] != now[at])
-  changed.map(at => "Recounted {mention(rows, now, at)} (was {was[at].trim()})\n").join("")
+  changed.map(at => "Recounted {mention(rows, at)} (was {was[at].trim()})\n").join("")
 }
 
 // A file, and the options of a `done` that's run on it.
@@ -392,10 +390,10 @@ fn Setup.done_by_row(self, at: Int, is_all: Bool) -> Outcome {
     return @refusal("there's no task on line {line_of(@rows, at)}")
   }
 
-  task = mention(@rows, @counts(), at)
+  task = mention(@rows, at)
   if @rows[at].tick != :open { return @refusal("{task} is already checked off") }
   if blocker(@rows, at) is some(earlier) {
-    return @refusal("{task} waits for {mention(@rows, @counts(), earlier)}")
+    return @refusal("{task} waits for {mention(@rows, earlier)}")
   }
 
   var rows = copy @rows, counts = @counts(), stdout = "", moved = List<(Int, Today)>()
@@ -404,13 +402,13 @@ fn Setup.done_by_row(self, at: Int, is_all: Bool) -> Outcome {
       continue
     }
 
-    name = mention(@rows, @counts(), next)
     if blocker(rows, next) is some(earlier) {
-      step = mention(@rows, @counts(), earlier)
+      (name, step) = (mention(@rows, next), mention(@rows, earlier))
       return @refusal("{name} waits for {step}, which repeats. --final finishes it")
     }
 
-    stdout.add("Checked off {name}\n")
+    was = "{words(@rows, next)} {@counts()[next]}"
+    stdout.add("Checked off line {line_of(@rows, next)}: {was.trim()}\n")
     if row.when.repeat.is_empty() or @is_final {
       rows[next].tick = :checked
     } else {
@@ -426,7 +424,7 @@ fn Setup.done_by_row(self, at: Int, is_all: Bool) -> Outcome {
   stdout.add(recounted_lines(rows, @counts(), counts))
   for other, row in rows {
     if row.tick == :open and blocker(@rows, other) is not none and blocker(rows, other) is none {
-      stdout.add("Now ready: {mention(rows, counts, other)}\n")
+      stdout.add("Now ready: {mention(rows, other)}\n")
     }
   }
 
@@ -463,7 +461,7 @@ fn Setup.done_by_name(self, typed: Str, name: Str, is_all: Bool) -> Outcome {
   if matches.is_empty() { return @refusal("no task matches \"{typed}\"") }
   open = matches.filter(at => @rows[at].tick == :open)
   if open.size <= 1 { return @done_by_row(open.first() else matches[0], is_all) }
-  choices = open.map(at => "\n  {mention(@rows, @counts(), at)}").join("")
+  choices = open.map(at => "\n  {mention(@rows, at)}").join("")
   @refusal("several tasks match, so give a line number{choices}")
 }
 

@@ -6,7 +6,8 @@
   behind an unfinished one. Rule 2 is kept: the whole command is refused, unless it has `--final`.
 
 ## Rules that must always hold
-1. A progress count that the program writes or shows equals the boxes beneath it.
+1. A progress count that the program writes or shows equals the boxes beneath it. Only `Checked off`
+   lines and `(was ...)` quote what a line was.
 2. In a list marked as ordered, I'm only offered the first unfinished step, and can't check off a
    later one. `done --all` takes the steps in turn, so it can if it finishes the earlier ones too.
 3. Checking off a task changes only its mark, its date and the counts that include it.
@@ -54,8 +55,7 @@
 - A backtick or a square bracket after a backslash is plain text.
 - A count leaves out its own line's box. A percentage is rounded down, and is 0 if there are no boxes.
 - `done` sets the counts above each task that it checks off. It leaves a wrong count elsewhere, even
-  beneath the task that `--all` names, and warns of it. `recount` sets them all, and the agenda always
-  shows the true ones.
+  beneath the task that `--all` names, and warns of it. `recount` sets them all.
 - A repeating task stays open until `done --final`. Until then it isn't counted as done, and in an
   ordered list it holds up the later steps. Its checked subtasks aren't reset for the next round.
 - A task and its subtasks are offered together, and without `--all`, checking off one never checks off

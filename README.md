@@ -39,9 +39,10 @@ Build it with `stet build -o agenda`, and try it on a copy of [example.md](examp
   unfinished task beneath it too.
 - `recount FILE` sets every progress count, after you've edited the file by hand.
 
-Each `Recounted` line ends with all of that line's old counts, so that you can put back numbers that
-weren't meant as one. If standard output fails, the summary goes to standard error. The limit: it's
-printed after the save, so a kill or a disk error just then can lose it.
+Every count that's printed is true, even if the file's is out of date, except that a `Checked off` line
+quotes the task as it was. Each `Recounted` line ends with all of that line's old counts, so that you
+can put back numbers that weren't meant as one. If standard output fails, the summary goes to standard
+error. The limit: it's printed after the save, so a kill or a disk error just then can lose it.
 
 Today is the local date, or `--today DATE`. The exit code is 1 for a mistake in the notes or a task
 that can't be checked off, and the file is then unchanged. It's 2 for a wrong command line, or if

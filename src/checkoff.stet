@@ -131,7 +131,7 @@ pub fn find_task(notes: Outline, source: Str, name: Str) -> Size {
   matches = if whole.is_empty() { partial } else { whole }
   open = matches.filter(at => notes.entries[at].is_open())
   if open.size > 1 {
-    fail Problem.several_matches(open.map(at => notes.entries[at].mention()))
+    fail Problem.several_matches(open.map(at => notes.mention(at)))
   }
 
   prove every task in matches {
@@ -179,8 +179,7 @@ pub fn check_off(notes: Outline, task: Size, options: Options) -> Outline {
     }
   }
 
-  named = notes.entries[task]
-  if not named.is_open() { fail Problem.already_done(named.mention()) }
+  if not notes.entries[task].is_open() { fail Problem.already_done(notes.mention(task)) }
 
   // The boxes come first, since a step doesn't wait for those that are finished along with it.
   var after = with_boxes_checked(notes, task, options)
@@ -234,13 +233,13 @@ fn move_dates(
     entry = notes.entries[at]
     if not entry.is_open() { continue }
     if waits[at] is some(wait) {
-      earlier = notes.entries[wait.task].mention()
-      if at == task { fail Problem.waiting(entry.mention(), earlier) }
-      fail Problem.behind_repeat(entry.mention(), earlier)
+      earlier = notes.mention(wait.task)
+      if at == task { fail Problem.waiting(notes.mention(at), earlier) }
+      fail Problem.behind_repeat(notes.mention(at), earlier)
     }
 
     if repeats(entry, options) {
-      next = next_date(entry, options.today) else fail Problem.past_last_date(entry.mention())
+      next = next_date(entry, options.today) else fail Problem.past_last_date(notes.mention(at))
       after.move_date(at, next)
     }
   }

@@ -41,8 +41,9 @@ pub fn Entry.title_with_counts(self) -> Text {
   text
 }
 
-// Names the entry in a message.
-pub fn Entry.mention(self) -> Text {
+// Names the entry with the counts that it holds. Unless they've just been set, those may be out of
+// date, so a message usually needs `Outline.mention`.
+pub fn Entry.quote(self) -> Text {
   "line {@line}: {printf.replace_control_chars(@title_with_counts())}"
 }
 
@@ -142,6 +143,11 @@ pub fn Outline.true_counts(self, at: Size) -> List<Count> {
 
   tally = @tally(at)
   @entries[at].counts.map(count => Count { ..count, text: tally.label(count.style) })
+}
+
+// Names an entry in a message, with its true counts whatever the file says.
+pub fn Outline.mention(self, at: Size) -> Text {
+  Entry { ..@entries[at], counts: @true_counts(at) }.quote()
 }
 
 // Lists the entries that have a count which doesn't match their boxes.

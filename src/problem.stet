@@ -1,7 +1,7 @@
 // Why a command stops, when the cause is in the notes or in what was asked of them.
 import unicode
 
-// A task is given here as its `mention`.
+// A task is given here as its `Outline.mention`.
 pub type Problem =
   | unclosed_code(line: Size)
   | hidden_task(fence_line: Size, task_line: Size)

@@ -99,10 +99,11 @@ fn Columns.add_task(
   }
 }
 
-// Names another task, on a line beneath a row.
+// Names another task, on a line beneath a row. The notes have been recounted, and counting again
+// for each row that names a large task would be slow.
 fn Columns.add_reason(self, edit output: Text, relation: Str, other: Entry) {
   indent = " ".repeat(@line_width + @date_width)
-  output.add("    {indent}  {relation} {other.mention()}\n")
+  output.add("    {indent}  {relation} {other.quote()}\n")
 }
 
 fn date_column(entry: Entry) -> Text {
@@ -130,7 +131,7 @@ pub fn format_check_off(before: Outline, after: Outline, task: Size) -> Text {
   for at in task..after.entries[task].end {
     entry = after.entries[at]
     if not entry.has_moved_on(before.entries[at]) { continue }
-    output.add("Checked off {before.entries[at].mention()}\n")
+    output.add("Checked off {before.entries[at].quote()}\n")
     if entry.is_open() and entry.due is some(due) {
       output.add("Due again on {format_date(due.date)}\n")
     }
@@ -140,7 +141,7 @@ pub fn format_check_off(before: Outline, after: Outline, task: Size) -> Text {
   waited = ordering.waits(before)
   for at, wait in ordering.waits(after) {
     if after.entries[at].is_open() and waited[at] is not none and wait is none {
-      output.add("Now ready: {after.entries[at].mention()}\n")
+      output.add("Now ready: {after.mention(at)}\n")
     }
   }
 
@@ -155,7 +156,7 @@ pub fn format_new_counts(before: Outline, after: Outline) -> Text {
   for at, entry in after.entries {
     if entry.counts == before.entries[at].counts { continue }
     was = before.entries[at].counts.map(count => count.text[..]).join(" ")
-    output.add("Recounted {entry.mention()} (was {was})\n")
+    output.add("Recounted {entry.quote()} (was {was})\n")
   }
 
   output

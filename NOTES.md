@@ -1,9 +1,7 @@
 # Notes
 
 ## Open questions
-- Should `done --all` check off the steps that come after a repeating one in an ordered list? The
-  ticket asks for every task beneath, but the repeat stays open, and rule 2 forbids checking off a step
-  behind an unfinished one. Rule 2 is kept: the whole command is refused, unless it has `--final`.
+None.
 
 ## Rules that must always hold
 1. A progress count that the program writes or shows equals the boxes beneath it. Only `Checked off`

@@ -44,6 +44,9 @@ quotes the task as it was. Each `Recounted` line ends with all of that line's ol
 can put back numbers that weren't meant as one. If standard output fails, the summary goes to standard
 error. The limit: it's printed after the save, so a kill or a disk error just then can lose it.
 
+Runs of this command take turns with each other, and start again if another program changes the file
+meanwhile. The limit: another program's write in the instant before a save can be lost, with no warning.
+
 Today is the local date, or `--today DATE`. The exit code is 1 for a mistake in the notes or a task
 that can't be checked off, and the file is then unchanged. It's 2 for a wrong command line, or if
 reading or writing fails, and 3 if a change was saved but its summary couldn't be printed.
@@ -200,15 +203,15 @@ break none of them. An entry is a heading or a list item. Saving and printing ar
 
 ## What's only tested
 - **Understanding the Markdown:** that every entry and marker is found and nothing in prose, code
-  or a comment is, which lines are headings and which are items, that brackets in a link aren't a
-  marker, which entry is beneath which, and how titles, tags, `[ordered]` and repeats are read. Also
-  that a changed file reads back as the same outline.
+  or a comment is, which lines are headings, items, wrapped sentences or dividing lines, that brackets
+  in a link and its address aren't a marker, which entry is beneath which, and how spaces, titles, tags,
+  `[ordered]` and repeats are read. Also that a changed file reads back as the same outline.
 - **Catching slips:** refusing a code block or a comment that's left open, and finding unread dates.
 - **Finding a task:** that a name which fits is accepted, which names with markers are whole, and
   evening out case and spacing.
 - **What's printed:** the sorting and layout of the agenda and the week, including that each row of
-  the plan is printed once under its day. Also the summaries with their old counts, the refusals, and
-  the lines that a warning names.
+  the plan is printed once under its day. Also the summaries with their old counts, the refusals, that
+  both use the true counts elsewhere, and the lines that a warning names.
 - **The command around the proved parts:** that the options reach them, that `show` and `week` recount
   first, that the warning is about the file as it now stands, and that the new text is what's saved.
   Simulated crashes and simultaneous runs test that the file is never half written and that no
@@ -217,9 +220,10 @@ break none of them. An entry is a heading or a list item. Saving and printing ar
 On generated outlines, each command's file, messages and exit code are compared with a plain model's,
 apart from the rows' padding. Jumbled markup is recounted, checked off and read back, and `--all`
 on it is compared with one `done` after another. Generated code blocks, comments, numbers, dates and
-lines of links are compared with the tasks, markers and warnings that they were written from. Plans of
-generated repeats are followed with the real `done`. `done --all` is run on 100,000 subtasks, and `week`
-on 100,000 ordered steps and on 20,000 long-overdue repeats.
+lines of links are compared with the tasks, markers and warnings that they were written from. Generated
+tasks are named in each whole way beside a longer one, and with every Unicode space. Plans of generated
+repeats are followed with the real `done`. `done` is run by name on 100,000 tasks, `done --all` on 100,000
+subtasks, and `week` on 100,000 ordered steps and on 20,000 long-overdue repeats.
 
 ## What's checked as it runs
 The proofs don't rule out a panic. If two changes overlapped or cut a character in two, the command

@@ -5,26 +5,25 @@ None.
 
 ## Rules that must always hold
 1. A progress count that the program writes or shows equals the boxes beneath it. Only `Checked off`
-   lines and `(was ...)` quote what a line was.
+   lines and `(was ...)` quote what a line was, and whenever a count is rewritten, I'm shown what it was.
 2. In a list marked as ordered, I'm only offered the first unfinished step, and can't check off a
    later one. `done --all` takes the steps in turn, so it can if it finishes the earlier ones too.
-3. Checking off a task changes only its mark, its date and the counts that include it.
-4. A repeating date only ever moves forward.
-5. Every unfinished task is on my agenda exactly once, with its own tags and those above it.
-6. My file is never left half written, and two check-offs at once don't lose either.
-7. Numbers that aren't a count, and whatever is in a comment, are never rewritten.
-8. Whenever a count is rewritten, I'm shown what it was.
-9. In `week`, a task's day is never later than that of an unfinished task above it, or one that it
-   holds up.
-10. In `week`, every unfinished task with the wanted tags either has exactly one row without
-    `(again)`, or is counted once under `Not shown`.
+3. `done` checks off only the task that I named, and with `--all` those beneath it. It changes only their
+   marks, their dates and the counts that include them.
+4. `done --all` is all or nothing: either each of those tasks that's unfinished is checked off exactly
+   once, or my file is unchanged.
+5. A task's whole name never checks off a task that only contains it.
+6. Prose, comments, dividing lines, links' addresses and numbers that aren't a count are never rewritten
+   or taken for steps.
+7. My file is never left half written, and two check-offs at once don't lose either.
+8. A repeating date only ever moves forward.
+9. Every unfinished task with the wanted tags is on my agenda exactly once, with its own tags and those
+   above it. In `week`, it either has exactly one row without `(again)`, or is counted once under
+   `Not shown`.
+10. In `week`, a task's day is never later than that of an unfinished task above it, or one that it
+    holds up.
 11. The `(again)` rows are on exactly the days of the plan that `done` would move the task to, if I
     followed it.
-12. `done --all` never checks off a task other than the one that I named and those beneath it.
-13. It's all or nothing: either each of those that's unfinished is checked off exactly once, or my file
-    is unchanged.
-14. A task's whole name never checks off a task that only contains it.
-15. Prose, dividing lines and links' addresses are never rewritten or taken for steps.
 
 ## Other rules
 - The notation is Markdown, with the additions in README.md. A list is ordered only if its parent says

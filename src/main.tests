@@ -1,11 +1,7 @@
 // These tests run the real main on a simulated machine.
 import server/scenarios { CommandResult, read_file, run_command, write_file }
 import server/scenarios { check_all_or_nothing, check_concurrent, start_command }
-
-// Runs a test's commands on a machine that has these notes in plan.md.
-fn with_notes(notes: [u8], scene: fn()) {
-  scenarios.run(main, autostart: false, files: [("plan.md", notes)], scene)
-}
+import ./helpers { with_notes }
 
 test "show lists the unfinished tasks, with their lines and places" with scenarios {
   with_notes("# Home\nSome thoughts.\n- [x] Sweep\n- [ ] Paint\n  - [ ] Buy \u{1b}paint\n", () => {

@@ -3,7 +3,7 @@
 import time { Date }
 import zone
 import server/scenarios { CommandResult, read_file, run_command }
-import ./main
+import ./helpers { date_of, with_notes }
 
 table Level  | prefix: Str | underline: Str | rank: Int {
   heading    | "# "        | ""             | 0
@@ -270,8 +270,6 @@ fn day_giver(rows: [Row], at: Int) -> Int? {
   dated.min_by(other => rows[other].when.rank)
 }
 
-fn date_of(text: Str) -> Date { Date.parse(text) else panic("not a date") }
-
 fn days_after(date: Date, days: Int) -> Date { Date.from_day_number(date.day_number() + days) }
 
 // The date that a check-off on `today` gives a repeating task that's due on `due`.
@@ -478,13 +476,9 @@ fn without_padding(text: Str) -> List<Text> {
   text.trim().lines().map(line => line.words().list().join(" "))
 }
 
-fn with_file(text: Str, scene: fn()) {
-  scenarios.run(main.main, autostart: false, files: [("plan.md", text)], scene)
-}
-
 test "show matches the model" (rows: Rows, wanted: [Tag; 2], counts_are_true: Bool) with scenarios {
   counts = counts_of(rows, counts_are_true)
-  with_file(file_text(rows, counts, "\n"), () => {
+  with_notes(file_text(rows, counts, "\n"), () => {
     for today in Today.all {
       for size in 0..=wanted.size {
         named = wanted[..size].filter(tag => tag != :untagged)
@@ -499,7 +493,7 @@ test "show matches the model" (rows: Rows, wanted: [Tag; 2], counts_are_true: Bo
 
 test "week matches the model" (rows: Rows, wanted: [Tag; 2], counts_are_true: Bool) with scenarios {
   counts = counts_of(rows, counts_are_true)
-  with_file(file_text(rows, counts, "\n"), () => {
+  with_notes(file_text(rows, counts, "\n"), () => {
     for today in Today.all {
       for (size, days) in [(0, 1), (0, 60), (1, 17), (2, 26)] {
         named = wanted[..size].filter(tag => tag != :untagged)
@@ -520,7 +514,7 @@ test "recount matches the model" (rows: Rows, is_crlf: Bool) with scenarios {
   (was, now) = (counts_of(rows, false), counts_of(rows, true))
   all_right = "Every count is right.\n"
   stdout = if was == now { all_right } else { recounted_lines(rows, was, now) }
-  with_file(file_text(rows, was, newline), () => {
+  with_notes(file_text(rows, was, newline), () => {
     expect run_command("recount plan.md") == CommandResult { stdout }
     expect read_file("plan.md") == file_text(rows, now, newline)
     expect run_command("recount plan.md") == CommandResult { stdout: all_right }
@@ -528,7 +522,7 @@ test "recount matches the model" (rows: Rows, is_crlf: Bool) with scenarios {
 }
 
 test "done matches the model, for every row" (setup: Setup) with scenarios {
-  with_file("", () => {
+  with_notes("", () => {
     for at in indexes(setup.rows) {
       for is_all in [false, true] {
         expect setup.run_done("{line_of(setup.rows, at)}", is_all) == setup.done_by_row(at, is_all)
@@ -549,7 +543,7 @@ test "done --all matches the model, on a whole outline" (drawn: Setup) with scen
   }
 
   if rows.is_empty() { return }
-  with_file("", () => {
+  with_notes("", () => {
     for is_ordered in [false, true] {
       rows[0].is_ordered = is_ordered
       setup = Setup { ..drawn, rows }
@@ -574,7 +568,7 @@ const names = [
 ]
 
 test "done finds a task by name as the model does" (setup: Setup) with scenarios {
-  with_file("", () => {
+  with_notes("", () => {
     for (typed, name) in names {
       for is_all in [false, true] {
         expect setup.run_done(typed, is_all) == setup.done_by_name(typed, name, is_all)

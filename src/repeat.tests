@@ -1,8 +1,8 @@
-fn date(text: Str) -> Date { Date.parse(text) else panic("not a date") }
+import ./helpers { date_of }
 
 fn next_date(due: Str, repeat: Str, today: Str) -> Text {
   parsed = Repeat.parse(repeat) else panic("not a repeat")
-  if parsed.next(date(due), date(today)) is some(next) { "{next}" } else { "none" }
+  if parsed.next(date_of(due), date_of(today)) is some(next) { "{next}" } else { "none" }
 }
 
 test "the three rules differ for a task that's done late" {
@@ -100,7 +100,7 @@ test "+ counts from the due date, and .+ from today unless that's no later" (
   count: SmallCount,
   unit: Unit,
 ) {
-  first = date(each("1999-12-31", "2099-12-31"))
+  first = date_of(each("1999-12-31", "2099-12-31"))
   (due, today) = (walk(first, due_offset, :day), walk(first, today_offset, :day))
   (from_due, from_today) = (walk(due, count, unit), walk(today, count, unit))
   interval = "{count}{unit.name[..1]}"

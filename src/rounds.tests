@@ -1,6 +1,5 @@
+import ./helpers { date_of }
 import ./repeat { Rule, Unit }
-
-fn date_of(text: Str) -> Date { Date.parse(text) else panic("not a date") }
 
 fn listed(due: Str, rule: Str, start: Str, last: Str) -> Text {
   parsed = Repeat.parse(rule) else panic("not a repeat")

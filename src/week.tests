@@ -1,11 +1,7 @@
 // These tests run the real `week` on a simulated machine.
 import server/scenarios { CommandResult, read_file, run_command }
-import ./main
+import ./helpers { date_of, with_notes }
 import ./repeat { Rule, Unit }
-
-fn with_notes(notes: Str, scene: fn()) {
-  scenarios.run(main.main, autostart: false, files: [("plan.md", notes)], scene)
-}
 
 fn expect_week(notes: Str, options: Str, stdout: Str, stderr: Str = "") {
   with_notes(notes, () => {
@@ -236,7 +232,7 @@ fn check_off(today: Date) -> Text {
   printed.cut_text("Due again on ").1?.trim() else panic("the date didn't move")
 }
 
-fn date_in(heading: Str) -> Date { Date.parse(heading["Wed ".size..]) else panic("not a date") }
+fn date_in(heading: Str) -> Date { date_of(heading["Wed ".size..]) }
 
 type Offset = Int where -40 <= it <= 40
 type SmallCount = Int where 1 <= it <= 10
@@ -249,7 +245,7 @@ test "the (again) rows are on just the days that done gives, when the plan is fo
   count: SmallCount,
   unit: Unit,
 ) with scenarios {
-  (today, last) = (date_in("Sat 2028-01-29"), date_in("Thu 2028-03-02"))
+  (today, last) = (date_of("2028-01-29"), date_of("2028-03-02"))
   due = Date.from_day_number(today.day_number() + own)
   needed = Date.from_day_number(today.day_number() + above)
   repeat = "{each(Rule.all).sign}{count}{unit.letter}"

@@ -1,21 +1,8 @@
 // These tests run the real main on a simulated machine.
 import server/scenarios { CommandResult, read_file, run_command, write_file }
 import server/scenarios { check_all_or_nothing, check_concurrent, start_command }
+import ./commands/samples { budget_notes, shed_notes }
 import ./helpers { with_notes }
-
-test "show lists the unfinished tasks, with their lines and places" with scenarios {
-  with_notes("# Home\nSome thoughts.\n- [x] Sweep\n- [ ] Paint\n  - [ ] Buy \u{1b}paint\n", () => {
-    expect run_command("show plan.md") == CommandResult {
-      stdout: "Anytime\n  4  Paint  (Home)\n  5  Buy \u{fffd}paint  (Home > Paint)\n",
-    }
-  })
-}
-
-test "line numbers are aligned on the right" with scenarios {
-  with_notes("- [ ] a" + "\n".repeat(9) + "- [ ] b", () => {
-    expect run_command("show plan.md").stdout == "Anytime\n   1  a\n  10  b\n"
-  })
-}
 
 test "a file that can't be read exits with 2" with scenarios {
   with_notes([0xff], () => {
@@ -90,48 +77,6 @@ test "a wrong command line exits with 2 and changes nothing" with scenarios {
   })
 }
 
-test "tags pass down, but not up or sideways" with scenarios {
-  with_notes("# Home #home\n- [ ] Paint #diy\n  - [ ] Buy #shop #Home\n- [ ] Sweep\n", () => {
-    paint = "  2  Paint  (Home)  #home #diy\n"
-    buy = "  3  Buy  (Home > Paint)  #home #diy #shop\n"
-    expect run_command("show plan.md").stdout == "Anytime\n{paint}{buy}  4  Sweep  (Home)  #home\n"
-    expect run_command("show plan.md --tag '#DIY'").stdout == "Anytime\n{paint}{buy}"
-    expect run_command("show plan.md -t diy -t shop").stdout == "Anytime\n{buy}"
-    expect run_command("show plan.md -t work").stdout == "Nothing to do.\n"
-  })
-}
-
-test "tasks are grouped by when they're due, and ties keep the file's order" with scenarios {
-  notes = """
-    - [ ] Far <9999-12-31>
-    - [ ] Whenever
-    - [ ] Now <2027-01-06>
-    - [ ] Tomorrow <2027-01-07>
-    - [ ] Yesterday <2027-01-05>
-    - [ ] Also tomorrow <2027-01-07>
-    - [x] Finished <2027-01-01>
-    """
-  expected = """
-    Overdue
-      5  Tue 2027-01-05  Yesterday
-
-    Today
-      3  Wed 2027-01-06  Now
-
-    Upcoming
-      4  Thu 2027-01-07  Tomorrow
-      6  Thu 2027-01-07  Also tomorrow
-      1  Fri 9999-12-31  Far
-
-    Anytime
-      2  Whenever
-
-    """
-  with_notes(notes, () => {
-    expect run_command("show plan.md --today 2027-01-06") == CommandResult { stdout: expected }
-  })
-}
-
 test "today is the local date" with scenarios {
   with_notes("", () => {
     // These zones are 26 hours apart, so the same date is always in the west's future.
@@ -145,54 +90,6 @@ test "today is the local date" with scenarios {
   })
 }
 
-test "a later step waits, even if it's overdue or the earlier one is filtered out" with scenarios {
-  with_notes("# Shed [ordered]\n- [ ] Base\n- [ ] Walls <2027-01-04> #wood\n- [ ] Roof\n", () => {
-    walls = """
-      Waiting
-        3  Mon 2027-01-04  Walls  (Shed)  #wood
-                             waits for line 2: Base
-
-      """
-    roof = """
-        4                  Roof  (Shed)
-                             waits for line 2: Base
-
-      """
-    expect run_command("show plan.md --today 2027-01-06").stdout
-      == "Anytime\n  2  Base  (Shed)\n\n{walls}{roof}"
-    expect run_command("show plan.md --today 2027-01-06 --tag wood").stdout == walls
-  })
-}
-
-const miscounted_notes =
-  "# Home [9/9] [%]\r\n- [X] Sweep [/]\r\n- [ ] Paint [0/1]\r\n\t- [ ] Buy" + "\r\n# Inbox [/]"
-
-test "recount sets each count from the boxes beneath it, and keeps the rest" with scenarios {
-  with_notes(miscounted_notes, () => {
-    expect run_command("recount plan.md") == CommandResult {
-      stdout: "Recounted line 1: Home [1/3] [33%] (was [9/9] [%])\n"
-        + "Recounted line 5: Inbox [0/0] (was [/])\n",
-    }
-
-    expect read_file("plan.md")
-      == "# Home [1/3] [33%]\r\n- [X] Sweep [/]\r\n- [ ] Paint [0/1]\r\n\t- [ ] Buy\r\n# Inbox [0/0]"
-    expect run_command("recount plan.md") == CommandResult { stdout: "Every count is right.\n" }
-  })
-}
-
-test "show gives the true counts and a warning, and leaves the file alone" with scenarios {
-  with_notes(miscounted_notes, () => {
-    expect run_command("show plan.md") == CommandResult {
-      stdout: "Anytime\n  3  Paint [0/1]  (Home [1/3] [33%])\n"
-        + "  4  Buy  (Home [1/3] [33%] > Paint [0/1])\n",
-      stderr: "agenda: progress is out of date on 2 lines, starting at line 1. "
-        + "`agenda recount` updates it\n",
-    }
-
-    expect read_file("plan.md") == miscounted_notes
-  })
-}
-
 test "recount doesn't create a missing file" with scenarios {
   with_notes("", () => {
     expect run_command("recount other.md")
@@ -200,8 +97,6 @@ test "recount doesn't create a missing file" with scenarios {
     expect read_file("other.md") is none
   })
 }
-
-const shed_notes = "# Shed [0/2] [ordered]\n1. [ ] Base\n2. [ ] Walls\n"
 
 test "done checks the box, updates the counts above it and says what's next" with scenarios {
   with_notes(shed_notes, () => {
@@ -300,22 +195,6 @@ test "if the summary can't be printed, the exit code says that the change was sa
     process.close_output()
     expect process.wait_for_exit(1m) == 3
     expect read_file("plan.md") == "# Shed [1/2] [ordered]\n1. [x] Base\n2. [ ] Walls\n"
-  })
-}
-
-test "recount keeps my own numbers, and says what each count was" with scenarios {
-  items = "- [ ] Send notes\n- Invoice [12/2026]\n- Sale [50%]\n- [ ] Read chapter [3/12]\n"
-  with_notes("# Standup [01/06] [/]\n{items}# Inbox [2/2]\n", () => {
-    expect run_command("recount plan.md") == CommandResult {
-      stdout: "Recounted line 1: Standup [01/06] [0/2] (was [/])\n"
-        + "Recounted line 6: Inbox [0/0] (was [2/2])\n",
-    }
-
-    expect read_file("plan.md") == "# Standup [01/06] [0/2]\n{items}# Inbox [0/0]\n"
-    expect run_command("show plan.md") == CommandResult {
-      stdout: "Anytime\n  2  Send notes  (Standup [01/06] [0/2])\n"
-        + "  5  Read chapter [3/12]  (Standup [01/06] [0/2])\n",
-    }
   })
 }
 
@@ -629,9 +508,6 @@ test "a task with a no-break space after its box is on the agenda" with scenario
       == CommandResult { stdout: "Overdue\n  1  Tue 2027-01-05  Pay tax\n" }
   })
 }
-
-const budget_notes = "- [ ] Budget [ordered]\n  This has to cover all of\n"
-  + "  2027. Do these [3/12] in turn:\n    - [ ] Ask\n    - [ ] Submit [2/2]\n      - [ ] Sign\n"
 
 test "a sentence that wraps before a year keeps its numbers, and the steps their order"
     with scenarios {

@@ -3,7 +3,7 @@
 import time { Date }
 import zone
 import server/scenarios { CommandResult, read_file, run_command }
-import ./helpers { date_of, with_notes }
+import /src/helpers { date_of, with_notes }
 
 table Level  | prefix: Str | underline: Str | rank: Int {
   heading    | "# "        | ""             | 0

@@ -1,7 +1,8 @@
-// These tests run the real `week` on a simulated machine.
+// What `week` plans, and how it lays that out.
+import time { Date }
 import server/scenarios { CommandResult, read_file, run_command }
-import ./helpers { date_of, with_notes }
-import ./repeat { Rule, Unit }
+import /src/helpers { date_of, with_notes }
+import /src/repeat { Rule, Unit }
 
 fn expect_week(notes: Str, options: Str, stdout: Str, stderr: Str = "") {
   with_notes(notes, () => {

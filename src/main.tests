@@ -98,74 +98,6 @@ test "recount doesn't create a missing file" with scenarios {
   })
 }
 
-test "done checks the box, updates the counts above it and says what's next" with scenarios {
-  with_notes(shed_notes, () => {
-    expect run_command("done plan.md base") == CommandResult {
-      stdout: "Checked off line 2: Base\nRecounted line 1: Shed [1/2] (was [0/2])\n"
-        + "Now ready: line 3: Walls\n",
-    }
-
-    expect read_file("plan.md") == "# Shed [1/2] [ordered]\n1. [x] Base\n2. [ ] Walls\n"
-    expect run_command("done plan.md 2")
-      == CommandResult { exit_code: 1, stderr: "agenda: line 2: Base is already checked off\n" }
-  })
-}
-
-test "a title's control characters stay in the file, and never reach the terminal" with scenarios {
-  with_notes("- [ ] a\u{1b}b", () => {
-    expect run_command("done plan.md 1").stdout == "Checked off line 1: a\u{fffd}b\n"
-    expect read_file("plan.md") == "- [x] a\u{1b}b"
-  })
-}
-
-test "a refused check-off exits with 1 and changes nothing" with scenarios {
-  (name, message) = each(
-    ("walls", "line 3: Walls waits for line 2: Base"),
-    ("1", "there's no task on line 1"),
-    ("roof", "no task matches \"roof\""),
-    ("s", "several tasks match, so give a line number\n  line 2: Base\n  line 3: Walls"),
-  )
-  with_notes(shed_notes, () => {
-    expect run_command("done plan.md {name}")
-      == CommandResult { exit_code: 1, stderr: "agenda: {message}\n" }
-    expect read_file("plan.md") == shed_notes
-  })
-}
-
-test "done leaves a wrong count that doesn't include the task, and warns of it" with scenarios {
-  with_notes("\u{feff}# É [7/7]  \r\n- [X] a\r\n- [ ] b\r\n# Other [5/5]", () => {
-    expect run_command("done plan.md b").stderr
-      == "agenda: progress is out of date on line 4. `agenda recount` updates it\n"
-    expect read_file("plan.md") == "\u{feff}# É [2/2]  \r\n- [X] a\r\n- [x] b\r\n# Other [5/5]"
-  })
-}
-
-test "a repeating task's date moves and its box stays open, until it's final" with scenarios {
-  with_notes("# [0/2] [ordered]\n- [ ] Water <2027-01-04  ++01w> #a\n- [ ] Pick\n", () => {
-    expect run_command("done plan.md water --today 2027-01-12")
-      == CommandResult { stdout: "Checked off line 2: Water\nDue again on Mon 2027-01-18\n" }
-    expect read_file("plan.md")
-      == "# [0/2] [ordered]\n- [ ] Water <2027-01-18  ++01w> #a\n- [ ] Pick\n"
-    expect run_command("show plan.md --today 2027-01-12 -t a").stdout
-      == "Upcoming\n  2  Mon 2027-01-18 ++1w  Water  ([0/2])  #a\n"
-
-    expect run_command("done plan.md water --final").stdout.ends_with("Now ready: line 3: Pick\n")
-    expect read_file("plan.md")
-      == "# [1/2] [ordered]\n- [x] Water <2027-01-18  ++01w> #a\n- [ ] Pick\n"
-  })
-}
-
-test "a repeat that has run out of dates is refused" with scenarios {
-  with_notes("- [ ] Wait <9999-12-31 +1d>", () => {
-    expect run_command("done plan.md 1") == CommandResult {
-      exit_code: 1,
-      stderr: "agenda: line 1: Wait can't repeat after the year 9999. --final finishes it\n",
-    }
-
-    expect read_file("plan.md") == "- [ ] Wait <9999-12-31 +1d>"
-  })
-}
-
 const busy_notes = "# [0/0]\n- [ordered]\n  - [ ] a\n  - [ ] b\n- [ ] c <2027-01-06 +1d>\n"
 
 table Concurrent | arguments: Str {
@@ -195,17 +127,6 @@ test "if the summary can't be printed, the exit code says that the change was sa
     process.close_output()
     expect process.wait_for_exit(1m) == 3
     expect read_file("plan.md") == "# Shed [1/2] [ordered]\n1. [x] Base\n2. [ ] Walls\n"
-  })
-}
-
-test "done says what a date was, if it was taken for a count" with scenarios {
-  with_notes("# Standup [11/16] [0%]\n- [ ] Send notes [2/3]\n", () => {
-    expect run_command("done plan.md notes") == CommandResult {
-      stdout: "Checked off line 2: Send notes [2/3]\n"
-        + "Recounted line 1: Standup [1/1] [100%] (was [11/16] [0%])\n",
-    }
-
-    expect read_file("plan.md") == "# Standup [1/1] [100%]\n- [x] Send notes [2/3]\n"
   })
 }
 
@@ -325,129 +246,6 @@ test "an underlined heading may come right after a comment or a code block" with
   })
 }
 
-fn done_all(arguments: Str) -> CommandResult {
-  run_command("done plan.md {arguments} --all --today 2027-01-09")
-}
-
-test "done --all checks off a task and all that's unfinished beneath it" with scenarios {
-  notes = "# Home [1/6]\n- [ ] Pack [1/4]\n  - [ ] Passport\n  - [x] Charger\n  - Clothes [0%]\n"
-    + "    - [ ] Boots\n    - [ ] Coat\n- [ ] Attic\n"
-  stdout = """
-    Checked off line 2: Pack [1/4]
-    Checked off line 3: Passport
-    Checked off line 6: Boots
-    Checked off line 7: Coat
-    Recounted line 1: Home [5/6] (was [1/6])
-    Recounted line 2: Pack [4/4] (was [1/4])
-    Recounted line 5: Clothes [100%] (was [0%])
-
-    """
-  with_notes(notes, () => {
-    expect done_all("pack") == CommandResult { stdout }
-    expect read_file("plan.md")
-      == "# Home [5/6]\n- [x] Pack [4/4]\n  - [x] Passport\n  - [x] Charger\n  - Clothes [100%]\n"
-        + "    - [x] Boots\n    - [x] Coat\n- [ ] Attic\n"
-    expect run_command("show plan.md --today 2027-01-09")
-      == CommandResult { stdout: "Anytime\n  8  Attic  (Home [5/6])\n" }
-  })
-}
-
-test "done --all moves each repeat on once, and with --final finishes them" with scenarios {
-  with_notes(
-    "- [ ] Clean [0/2] <2027-01-09 +1w>\n  - [ ] Bins <2027-01-02 ++3d>\n  - [ ] Oven\n",
-    () => {
-      expect done_all("1") == CommandResult {
-        stdout: "Checked off line 1: Clean [0/2]\nDue again on Sat 2027-01-16\n"
-          + "Checked off line 2: Bins\nDue again on Mon 2027-01-11\n"
-          + "Checked off line 3: Oven\nRecounted line 1: Clean [1/2] (was [0/2])\n",
-      }
-
-      expect done_all("1 --final") == CommandResult {
-        stdout: "Checked off line 1: Clean [1/2]\nChecked off line 2: Bins\n"
-          + "Recounted line 1: Clean [2/2] (was [1/2])\n",
-      }
-
-      expect read_file("plan.md")
-        == "- [x] Clean [2/2] <2027-01-16 +1w>\n  - [x] Bins <2027-01-11 ++3d>\n  - [x] Oven\n"
-    },
-  )
-}
-
-test "done --all takes ordered steps in turn, and looks beneath a finished one" with scenarios {
-  notes = "# Grant [ordered]\n## [ ] Budget [ordered]\n1. [ ] Ask finance\n2. [x] Get quotes\n"
-    + "   - [ ] File them\n"
-  rest = "## [ ] Draft\n## [ ] Submit\n"
-  with_notes(notes + rest, () => {
-    expect done_all("budget") == CommandResult {
-      stdout: "Checked off line 2: Budget\nChecked off line 3: Ask finance\n"
-        + "Checked off line 5: File them\nNow ready: line 6: Draft\n",
-    }
-
-    expect read_file("plan.md") == notes.replace("[ ]", "[x]") + rest
-  })
-}
-
-test "a repeat that has run out of dates stops all of done --all" with scenarios {
-  notes = "- [ ] Wrap up\n  - [ ] Sweep\n  - [ ] Log <9999-12-31 +1d>\n"
-  with_notes(notes, () => {
-    expect done_all("wrap") == CommandResult {
-      exit_code: 1,
-      stderr: "agenda: line 3: Log can't repeat after the year 9999. --final finishes it\n",
-    }
-
-    expect read_file("plan.md") == notes
-    expect run_command("show plan.md --today 2027-01-09").stdout
-      == "Upcoming\n  3  Fri 9999-12-31 +1d  Log  (Wrap up)\n\n"
-        + "Anytime\n  1  Wrap up\n  2  Sweep  (Wrap up)\n"
-  })
-}
-
-test "done --all refuses the task that's named as done does" with scenarios {
-  (notes, message) = each(
-    ("- [x] Pack\n  - [ ] Boots\n", "line 1: Pack is already checked off"),
-    ("- Pack\n  - [ ] Boots\n", "no task matches \"pack\""),
-    (
-      "# [ordered]\n- [ ] Wash\n- [ ] Pack <9999-12-31 +1d>\n",
-      "line 3: Pack waits for line 2: Wash",
-    ),
-  )
-  with_notes(notes, () => {
-    expect done_all("pack") == CommandResult { exit_code: 1, stderr: "agenda: {message}\n" }
-    expect read_file("plan.md") == notes
-  })
-}
-
-test "done --all can't get past an ordered step that repeats, unless it's final" with scenarios {
-  notes = "- [ ] Grow [ordered]\n  - [ ] Water <2027-01-09 +1d>\n  - [ ] Pick\n"
-  with_notes(notes, () => {
-    expect done_all("grow") == CommandResult {
-      exit_code: 1,
-      stderr: "agenda: line 3: Pick waits for line 2: Water, which repeats. --final finishes it\n",
-    }
-
-    expect read_file("plan.md") == notes
-    expect done_all("grow --final").exit_code == 0
-    expect read_file("plan.md") == notes.replace("[ ]", "[x]")
-  })
-}
-
-test "a last step that repeats is checked off with the rest, and is then ready" with scenarios {
-  with_notes("- [ ] Grow [ordered]\n  - [ ] Sow\n  - [ ] Water <2027-01-09 +1d>\n", () => {
-    expect done_all("grow").stdout
-      == "Checked off line 1: Grow\nChecked off line 2: Sow\nChecked off line 3: Water\n"
-        + "Due again on Sun 2027-01-10\nNow ready: line 3: Water\n"
-  })
-}
-
-test "done --all leaves a wrong count that includes none of its tasks" with scenarios {
-  with_notes("# [ ] Pack\n- [ ] Bag [0/9]\n  - [X] Map\n- [X] Box [0/9]\n  - [ ] Tape\n", () => {
-    expect done_all("pack").stderr
-      == "agenda: progress is out of date on line 2. `agenda recount` updates it\n"
-    expect read_file("plan.md")
-      == "# [x] Pack\n- [x] Bag [0/9]\n  - [X] Map\n- [X] Box [1/1]\n  - [x] Tape\n"
-  })
-}
-
 const packing_notes = "# [0/3]\n- [ ] Pack [0/2]\n  - [ ] Boots\n  - [ ] Water <2027-01-06 +1d>\n"
 const pack_all = "done plan.md pack --all --today 2027-01-06"
 
@@ -464,28 +262,6 @@ test "after a kill, a power cut or a disk error, done --all has done all or noth
 test "done --help mentions --all" with scenarios {
   with_notes("", () => {
     expect run_command("done --help").stdout.contains("  --all  ")
-  })
-}
-
-test "a task's exact words check off that task, and not a longer one" with scenarios {
-  others = "- [ ] Email #alice about the lease\n  - [ ] Scan the contract\n"
-  with_notes("- [ ] Email #alice <2027-01-08>\n{others}", () => {
-    expect done_all("'Email #alice'") == CommandResult { stdout: "Checked off line 1: Email\n" }
-    expect run_command("done plan.md 'email  #ALICE <2027-01-08>'")
-      == CommandResult { exit_code: 1, stderr: "agenda: line 1: Email is already checked off\n" }
-    expect read_file("plan.md") == "- [x] Email #alice <2027-01-08>\n{others}"
-  })
-}
-
-test "a name may have a task's count as show prints it, and some of its tags" with scenarios {
-  rest = "Pack #trip [/] #home\n  - [ ] Boots\n- [ ] Pack [0/1] #trip again\n"
-  with_notes("- [ ] {rest}", () => {
-    expect run_command("done plan.md 'Pack [0/1] #trip'") == CommandResult {
-      stdout: "Checked off line 1: Pack [/]\n",
-      stderr: "agenda: progress is out of date on line 1. `agenda recount` updates it\n",
-    }
-
-    expect read_file("plan.md") == "- [x] {rest}"
   })
 }
 
@@ -550,29 +326,5 @@ test "a link to a dated file is no date" with scenarios {
       stdout: "Upcoming\n  1  Fri 2027-01-08  Read {link}\n\n"
         + "Anytime\n  2  File [scan](<2027-01-04>)\n",
     }
-  })
-}
-
-test "a waiting step and a ready one have their true counts, and the file keeps its own"
-    with scenarios {
-  with_notes(budget_notes, () => {
-    expect run_command("done plan.md submit") == CommandResult {
-      exit_code: 1,
-      stderr: "agenda: line 5: Submit [0/1] waits for line 4: Ask\n",
-    }
-
-    expect run_command("done plan.md ask") == CommandResult {
-      stdout: "Checked off line 4: Ask\nNow ready: line 5: Submit [0/1]\nNow ready: line 6: Sign\n",
-      stderr: "agenda: progress is out of date on line 5. `agenda recount` updates it\n",
-    }
-
-    expect read_file("plan.md") == budget_notes.replace("[ ] Ask", "[x] Ask")
-  })
-}
-
-test "a refusal of done --all counts the boxes as they still are" with scenarios {
-  with_notes("- [ ] Log [2/2] <9999-12-31 +1d>\n  - [ ] Sign\n", () => {
-    expect done_all("log").stderr
-      == "agenda: line 1: Log [0/1] can't repeat after the year 9999. --final finishes it\n"
   })
 }

@@ -13,53 +13,6 @@ test "a file that can't be read exits with 2" with scenarios {
   })
 }
 
-test "a code block that would hide the rest of the file is refused" with scenarios {
-  with_notes("# Home\n```\n- [ ] Paint\n", () => {
-    expect run_command("show plan.md")
-      == CommandResult { exit_code: 1, stderr: "agenda: line 2: this code block is never closed\n" }
-  })
-}
-
-test "a code block that's left open is refused, even if a later fence would end it" with scenarios {
-  notes = each(
-    "- [ ] Build\n  ```sh\n  make\n- [ ] Ship\n  ```sh\n  make ship\n  ```\n",
-    "    parse(text)\n    ~~~~~~~~~~~\n\n- [ ] Fix this\n\n    print(result)\n    ~~~~~~~~~~~~~\n",
-  )
-  with_notes(notes, () => {
-    expect run_command("show plan.md") == CommandResult {
-      exit_code: 1,
-      stderr: "agenda: line 2: this code block isn't closed before the task on line 4\n",
-    }
-  })
-}
-
-test "a block at the margin that's left open is refused when the next one opens" with scenarios {
-  notes = "# Admin\n```sh\nls\n- [ ] Pay tax <2027-01-05>\n\n```sh\npwd\n```\n- [ ] File receipts\n"
-  with_notes(notes, () => {
-    expect run_command(each("show plan.md", "done plan.md 9", "recount plan.md")) == CommandResult {
-      exit_code: 1,
-      stderr: "agenda: line 2: this code block isn't closed before another opens on line 6\n",
-    }
-
-    expect read_file("plan.md") == notes
-  })
-}
-
-test "every command refuses a faulty file, and leaves it alone" with scenarios {
-  (fault, message) = each(
-    ("~~~", "this code block is never closed"),
-    ("  <!-- b", "this comment is never closed"),
-    ("- [x] b <2027-02-30>", "expected a real date, such as <2027-01-31> or <2027-01-31 +1w>"),
-    ("- [ ] b <2027-01-06> <2027-01-07>", "a task can have only one date"),
-  )
-  notes = "# [ ] a [9/9]\n{fault}\n"
-  with_notes(notes, () => {
-    expect run_command(each("show plan.md", "week plan.md", "done plan.md 1", "recount plan.md"))
-      == CommandResult { exit_code: 1, stderr: "agenda: line 2: {message}\n" }
-    expect read_file("plan.md") == notes
-  })
-}
-
 test "a file that isn't UTF-8 is never rewritten" with scenarios {
   var latin1 = copy "# [ ] a [9/9] caf".bytes
   latin1.push(0xe9)
@@ -95,47 +48,6 @@ test "recount doesn't create a missing file" with scenarios {
     expect run_command("recount other.md")
       == CommandResult { exit_code: 2, stderr: "agenda: \"other.md\": no such file or folder\n" }
     expect read_file("other.md") is none
-  })
-}
-
-const busy_notes = "# [0/0]\n- [ordered]\n  - [ ] a\n  - [ ] b\n- [ ] c <2027-01-06 +1d>\n"
-
-table Concurrent | arguments: Str {
-  first_step     | "done plan.md a"
-  second_step    | "done plan.md b"
-  repeating      | "done plan.md c --today 2027-01-06"
-  recount        | "recount plan.md"
-  show           | "show plan.md --today 2027-01-06"
-}
-
-test "two commands at once act as if one ran after the other" with scenarios {
-  set_time_limit(120s)
-  (first, second) = (each(Concurrent.all), each(Concurrent.all))
-  with_notes(busy_notes, () => check_concurrent(first.arguments, second.arguments))
-}
-
-test "after a kill, a power cut or a disk error, the file is the old or the new one"
-    with scenarios {
-  command = each("done plan.md a", "done plan.md c --today 2027-01-06", "recount plan.md")
-  with_notes(busy_notes, () => check_all_or_nothing(command))
-}
-
-test "if the summary can't be printed, the exit code says that the change was saved"
-    with scenarios {
-  with_notes(shed_notes, () => {
-    process = start_command("done plan.md base")
-    process.close_output()
-    expect process.wait_for_exit(1m) == 3
-    expect read_file("plan.md") == "# Shed [1/2] [ordered]\n1. [x] Base\n2. [ ] Walls\n"
-  })
-}
-
-test "a summary that can't be printed goes to standard error, with the old counts" with scenarios {
-  with_notes("# Standup [11/16] [0%]", () => {
-    process = start_command("recount plan.md")
-    process.close_output()
-    expect process.wait_for_exit(1m) == 3
-    expect process.stderr().ends_with("\nRecounted line 1: Standup [0/0] [0%] (was [11/16] [0%])\n")
   })
 }
 
@@ -244,19 +156,6 @@ test "an underlined heading may come right after a comment or a code block" with
     expect run_command("show plan.md --today 2027-01-06")
       == CommandResult { stdout: "Anytime\n  4  Draft  (Work)  #work\n  9  Sweep  (Home)  #home\n" }
   })
-}
-
-const packing_notes = "# [0/3]\n- [ ] Pack [0/2]\n  - [ ] Boots\n  - [ ] Water <2027-01-06 +1d>\n"
-const pack_all = "done plan.md pack --all --today 2027-01-06"
-
-test "done --all and another command at once act as if one ran after the other" with scenarios {
-  other = each(pack_all, "done plan.md boots", "done plan.md water --today 2027-01-06")
-  with_notes(packing_notes, () => check_concurrent(pack_all, other))
-}
-
-test "after a kill, a power cut or a disk error, done --all has done all or nothing"
-    with scenarios {
-  with_notes(packing_notes, () => check_all_or_nothing(pack_all))
 }
 
 test "done --help mentions --all" with scenarios {

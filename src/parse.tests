@@ -1,7 +1,7 @@
 import ./outline { Mark }
 
 // Describes each entry by the titles from the top of the outline down to it.
-fn paths(source: Str) -> List<Text> {
+pub fn paths(source: Str) -> List<Text> {
   notes = read(source)
   var found = List<Text>()
   for at, above in notes.ancestors() {
@@ -178,17 +178,6 @@ test "an indented block that's left open is refused, whatever tasks and blocks f
 ) {
   source = "{tasks_with(before)}- [ ] Task\n{open.text(is_closed: false)}{tasks_with(after)}"
   expect read(source) fails Problem(_)
-}
-
-test "the user's own numbers keep their place in the title, and the other markers still work" {
-  entry = read("- [ ] Read [3/12] <2027-01-06> of ([50%]) it [ordered] #book").entries[0]
-  expect entry.title == "Read [3/12] of ([50%]) it"
-  expect entry.due is not none and entry.is_ordered and entry.tags == ["book"]
-}
-
-test "brackets that touch the user's own numbers are words too" {
-  expect paths("# a [01/06][1/2]\n- [ ] b [ordered][3/12]")
-    == ["a [01/06][1/2]", "a [01/06][1/2]/b [ordered][3/12]"]
 }
 
 type LabeledBlock = Block where it.opener.words != "" and it.place != :on_bullet

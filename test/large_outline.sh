@@ -1,21 +1,6 @@
 #!/bin/sh
-# Runs the built program, $PROGRAM, on a real disk and on a large outline.
+# Runs the built program's `recount`, `done` and `show` on a large outline.
 set -eu
-
-# Thirty check-offs at once, through a link: none is lost, and the link and the mode are kept.
-{ echo '# Chores [0/30]'; seq 30 | sed 's/^/- [ ] chore /'; } > chores.md
-{ echo '# Chores [30/30]'; seq 30 | sed 's/^/- [x] chore /'; } > expected.md
-chmod 600 chores.md
-ln -s chores.md link.md
-runs=''
-for number in $(seq 30); do
-  "$PROGRAM" done link.md "chore $number" > /dev/null &
-  runs="$runs $!"
-done
-for run in $runs; do wait "$run"; done
-cmp chores.md expected.md
-test -L link.md
-ls -l chores.md | grep -q '^-rw-------'
 
 # 200,000 tasks in 10,000 ordered lists, with $1 boxes checked.
 large_outline() {

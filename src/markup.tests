@@ -62,6 +62,11 @@ test "whatever else is on the line, only a marker orders a list" (contexts: List
     == contexts.any(context => context.is_marker)
 }
 
+test "a [/] in the place of a box isn't a count, but a count that touches it is" {
+  expect recount("- [/][/] Begun\n  - [ ] a").text == "- [/][0/1] Begun\n  - [ ] a"
+  expect recount("- [ ] [/] Begun\n  - [ ] a").text == "- [ ] [0/1] Begun\n  - [ ] a"
+}
+
 // Ways to start a link, up to its address.
 table Link | text: Str {
   plain    | "[a]("
@@ -129,4 +134,9 @@ test "an address that's never closed can't hide the date after it" {
 
 test "a link in a task's prose may have wrapped before its address" {
   expect parse.read("- [ ] Read [the\n  minutes](<2027-01-04 a.md>)").unread_dates.is_empty()
+}
+
+test "only one link can have wrapped onto a line of prose, and none onto a task's own line" {
+  expect parse.read("- [ ] Read [the\n  old] minutes](<2027-01-04>)").unread_dates == [2]
+  expect parse.read("- [ ] minutes](<2027/01/04>)").unread_dates == [1]
 }

@@ -74,6 +74,14 @@ test "a repeating task's date moves and its box stays open, until it's final" wi
   })
 }
 
+test "a .+ repeat that's done very early moves on from its own date" with scenarios {
+  with_notes("\u{feff}# Care [0/1]\r\n- [ ] Haircut <2027-01-20 .+1w>\r\n", () => {
+    expect run_command("done plan.md hair --today 2027-01-07")
+      == CommandResult { stdout: "Checked off line 2: Haircut\nDue again on Wed 2027-01-27\n" }
+    expect read_file("plan.md") == "\u{feff}# Care [0/1]\r\n- [ ] Haircut <2027-01-27 .+1w>\r\n"
+  })
+}
+
 test "a task's exact words check off that task, and not a longer one" with scenarios {
   others = "- [ ] Email #alice about the lease\n  - [ ] Scan the contract\n"
   with_notes("- [ ] Email #alice <2027-01-08>\n{others}", () => {
@@ -94,6 +102,33 @@ test "a name may have a task's count as show prints it, and some of its tags" wi
     }
 
     expect read_file("plan.md") == "- [x] {rest}"
+  })
+}
+
+test "the true counts may touch in a name" with scenarios {
+  with_notes("- [ ] Pack [0/1][0%] again\n- [ ] Pack [/] [%] #trip\n  - [ ] Boots\n", () => {
+    expect run_command("done plan.md 'pack [0/1][0%]'") == CommandResult {
+      stdout: "Checked off line 2: Pack [/] [%]\n",
+      stderr: "agenda: progress is out of date on line 2. `agenda recount` updates it\n",
+    }
+  })
+}
+
+test "the unfinished tasks that share a title are listed, with their true counts" with scenarios {
+  notes = "- [ ] Call #mom [2/2]\n  - [ ] Dial\n- [x] Call\n- [ ] Call #dad\n- [ ] Call the bank\n"
+  with_notes(notes, () => {
+    expect run_command("done plan.md call") == CommandResult {
+      exit_code: 1,
+      stderr: "agenda: several tasks match, so give a line number\n"
+        + "  line 1: Call [0/1]\n  line 4: Call\n",
+    }
+  })
+}
+
+test "a name that matches nothing is quoted with a plain space for each of its own" with scenarios {
+  with_notes("", () => {
+    expect run_command("done plan.md ' Call\u{a0}\t dad\n'").stderr
+      == "agenda: no task matches \" Call   dad \"\n"
   })
 }
 

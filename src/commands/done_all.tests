@@ -110,6 +110,15 @@ test "done --all can't get past an ordered step that repeats, unless it's final"
   })
 }
 
+test "a daily routine in order is refused at its second step" with scenarios {
+  with_notes("- [ ] Morning [ordered]\n  - [ ] Pills <2027-01-07 +1d>\n  - [ ] Walk\n", () => {
+    expect run_command("done plan.md morning --all --today 2027-01-07") == CommandResult {
+      exit_code: 1,
+      stderr: "agenda: line 3: Walk waits for line 2: Pills, which repeats. --final finishes it\n",
+    }
+  })
+}
+
 test "a repeat that has run out of dates stops all of done --all" with scenarios {
   notes = "- [ ] Wrap up\n  - [ ] Sweep\n  - [ ] Log <9999-12-31 +1d>\n"
   with_notes(notes, () => {

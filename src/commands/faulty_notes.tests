@@ -27,6 +27,7 @@ test "a code block that would hide the rest of the file is refused" with scenari
 test "a code block that's left open is refused, even if a later fence would end it" with scenarios {
   notes = each(
     "- [ ] Build\n  ```sh\n  make\n- [ ] Ship\n  ```sh\n  make ship\n  ```\n",
+    "- Notes\n  ```\n\n[ ] Pay tax\n===\n  ```\n",
     "    parse(text)\n    ~~~~~~~~~~~\n\n- [ ] Fix this\n\n    print(result)\n    ~~~~~~~~~~~~~\n",
   )
   with_notes(notes, () => {
@@ -46,5 +47,19 @@ test "a block at the margin that's left open is refused when the next one opens"
     }
 
     expect read_file("plan.md") == notes
+  })
+}
+
+test "of several faults, the first that's met is the one that's named" with scenarios {
+  (notes, message) = each(
+    ("- [ ] a <2027-01-06> <2027-01-07>\n  ```\n- [ ] b\n<!--", "a task can have only one date"),
+    (
+      "  ```\n- [ ] b\n  ```\n- [ ] <2027-",
+      "this code block isn't closed before the task on line 2",
+    ),
+  )
+  with_notes(notes, () => {
+    expect run_command("show plan.md")
+      == CommandResult { exit_code: 1, stderr: "agenda: line 1: {message}\n" }
   })
 }

@@ -99,3 +99,16 @@ test "a link to a dated file is no date" with scenarios {
     }
   })
 }
+
+test "a paragraph starts after a blank line, even past a comment, but not after one in a comment"
+    with scenarios {
+  notes = "- [ ] Pack\n\n<!-- later -->\nThinking.\n  - [ ] Pay tax\n"
+    + "- [ ] Shop\n<!-- old\n\n-->\nMore thinking.\n  - [ ] Milk\n"
+    + "    <!-- year -->\n    2027. Budget\n      - [ ] Ask\n"
+  with_notes(notes, () => {
+    expect run_command("show plan.md --today 2027-01-07") == CommandResult {
+      stdout: "Anytime\n   1  Pack\n   5  Pay tax\n   6  Shop\n  11  Milk  (Shop)\n"
+        + "  14  Ask  (Shop > Milk > Budget)\n",
+    }
+  })
+}

@@ -31,3 +31,16 @@ test "recount keeps my own numbers, and says what each count was" with scenarios
     }
   })
 }
+
+test "recount leaves a [/] in the place of a box, and what's in code or an address" with scenarios {
+  words = "Read [it](<a) [2/5] b.md>) `[3/4]`"
+  with_notes("- [/] Begun [%]\n  - [x] Dig\n- [ ] {words} [/]\n  - [ ] Notes\n", () => {
+    expect run_command("recount plan.md") == CommandResult {
+      stdout: "Recounted line 1: [/] Begun [100%] (was [%])\n"
+        + "Recounted line 3: {words} [0/1] (was [/])\n",
+    }
+
+    expect read_file("plan.md")
+      == "- [/] Begun [100%]\n  - [x] Dig\n- [ ] {words} [0/1]\n  - [ ] Notes\n"
+  })
+}

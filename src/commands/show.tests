@@ -78,6 +78,24 @@ test "tags pass down, but not up or sideways" with scenarios {
   })
 }
 
+test "a task needs every wanted tag, and may have some of them from above" with scenarios {
+  notes = "# Home #home\n## Shed [ordered] #diy\n- [ ] Base\n- [ ] Walls <2027-01-04> #wood\n"
+    + "## Fence\n- [ ] Posts #wood\n# Work #wood\n- [ ] Desk\n"
+  stdout = """
+    Anytime
+      6  Posts  (Home > Fence)  #home #wood
+
+    Waiting
+      4  Mon 2027-01-04  Walls  (Home > Shed)  #home #diy #wood
+                           waits for line 3: Base
+
+    """
+  with_notes(notes, () => {
+    expect run_command("show plan.md --tag '#HOME' --tag wood --today 2027-01-07")
+      == CommandResult { stdout }
+  })
+}
+
 test "show gives the true counts and a warning, and leaves the file alone" with scenarios {
   with_notes(miscounted_notes, () => {
     expect run_command("show plan.md") == CommandResult {

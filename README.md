@@ -161,6 +161,14 @@ addresses. It looks at the task's own line and the prose after it, up to a blank
 or item. The task stays undated. The limit: there's no warning for `<01/05/2027>`, for a date with no `<`,
 or for one on a bullet of its own.
 
+**Other notes that can be misread.** In each of these cases, the file changes just as the summary says,
+and keeps every other byte.
+- A quote with `---` right under it becomes a heading, and code in `<pre>` is read as outline.
+- `(#home)`, `**#home**`, `#work,#home` and `<2027-01-06>#home` give no tag `home`.
+- A repeat outside the angle brackets is just words, so `done` finishes that task.
+- A stray space, or a heading that isn't read as one, can put a task beneath the one that `--all` names.
+- A date in a comment that starts later in a task's line is read, and moved.
+
 ## What's proved
 These rules hold for every file, as the program reads it. They don't say that it's read as you meant.
 A task that's missed, one that's put beneath the wrong entry, or words that are taken for a count would

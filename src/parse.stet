@@ -1,19 +1,14 @@
 // Finds the headings and list items of a Markdown file, and how they nest.
 import ./entry_text
+import ./lines { Line, are_lines_of, blanks, deepest_heading, heading_start, indent, is_divider }
+import ./lines { item_start, lines_of, underlined_level, width }
 import ./outline { Entry, Outline }
 import ./places
 import ./problem { Problem }
 
-const blanks = ascii_set(" \t")
 const digits = ascii_set("0123456789")
-const byte_order_mark = "\u{feff}"
-const tab_width = 4
 const code_indent = 4
-const deepest_heading = 6
 const year_digits = 4
-
-// A line, and the offset in the file at which it starts.
-data Line { number: Size, at: Size, text: Str }
 
 // What a line is, which can depend on the kind of the one before it.
 type Kind =
@@ -118,33 +113,6 @@ spec fn counts_nothing(entries: [Entry], lines: [Line], at: Int) -> Bool {
     and every below in at + 1..entry.end { entries.get(below)?.mark is none }
 }
 
-spec fn is_line_of(line: Line, source: [u8]) -> Bool {
-  appears_at(source, line.text, line.at)
-    and every at in line.at..line.at + line.text.size { places.is_on_line(source, at, line.number) }
-}
-
-spec fn are_lines_of(lines: [Line], source: [u8]) -> Bool {
-  every index, line in lines { line.number == index + 1 and is_line_of(line, source) }
-}
-
-fn lines_of(source: Str) -> List<Line> {
-  claim are_lines_of(result, source)
-
-  body = source.trim_prefix(byte_order_mark)
-  var lines = List<Line>(), at = source.size - body.size
-  while at < source.size {
-    invariant if at < source.size { places.is_on_line(source, at, lines.size + 1) }
-    invariant are_lines_of(lines, source)
-
-    end = at + source.bytes[at..].find_or_end('\n')
-    prove every inside in at..=end { source.bytes[..inside].count_of('\n') == lines.size }
-    lines.push(Line { number: lines.size + 1, at, text: source[at..end].trim_end() })
-    at = end + 1
-  }
-
-  lines
-}
-
 // A fence may follow a bullet. Backticks that come again on their line are inline code.
 fn opening_fence(line: Line) -> Fence? {
   start = item_start(line.text) else line.text.bytes.skip(0, blanks)
@@ -229,25 +197,15 @@ fn Builder.keep_own_numbers(edit self, lines: [Line], source: Str) {
 // A heading's level is its number of #s. Every item is deeper, by the column that it starts in.
 fn item_level(text: Str) -> Int { deepest_heading + 1 + indent(text) }
 
-fn indent(text: Str) -> Int { width(text.bytes.span(blanks)) }
-
-// Counts the columns that the blanks and bullet at the start of a line take up.
-fn width(start: [u8]) -> Int {
-  var column = 0
-  for byte in start {
-    column += if byte == '\t' { tab_width - column % tab_width } else { 1 }
-  }
-
-  column
-}
-
 fn kind_of(lines: [Line], index: Size, previous: Kind) -> Kind {
   text = lines[index].text
   if previous is :underlined_heading(_) { return :underline }
   if is_divider(text) { return :divider }
   if heading_start(text) is some(start) { return :heading(text.bytes.skip(0, "#"), start) }
   if item_start(text) is some(start) { return :item(start) }
-  if previous is :blank | :block and underlined_level(lines, index) is some(level) {
+  if previous is :blank | :block
+      and underlined_level(lines, index) is some(level)
+      and opening_fence(lines[index]) is none {
     return :underlined_heading(level)
   }
 
@@ -262,52 +220,4 @@ fn entry_start(text: Str, kind: Kind) -> (Int, Size)? {
     :underlined_heading(level) => (level, 0)
     :blank | :block | :prose | :divider | :underline => none
   }
-}
-
-// If this line is prose at the margin and the next one underlines it, returns the level.
-fn underlined_level(lines: [Line], index: Size) -> Int? {
-  text = lines[index].text
-  level = try underline_level(try lines.get(index + 1)?.text)
-  is_prose =
-    not text.is_empty() and underline_level(text) is none and opening_fence(lines[index]) is none
-  if is_prose and indent(text) == 0 { level } else { none }
-}
-
-fn underline_level(text: Str) -> Int? {
-  if text.size < 3 or not text.bytes.all(byte => byte == text[0]) { return none }
-  match text[0] {
-    '=' => 1
-    '-' => 2
-    else => none
-  }
-}
-
-// Three or more of one sign, with any spaces among them.
-fn is_divider(text: Str) -> Bool {
-  signs = text[text.bytes.skip(0, blanks)..]
-  sign = signs.chars.first() else return false
-  sign is '*' | '-' | '_'
-    and signs.chars.all(char => char == sign or char.is_space())
-    and signs.bytes.count(byte => Char(byte) == sign) >= 3
-}
-
-// If this line is a heading with #s, returns where its words start.
-fn heading_start(text: Str) -> Size? {
-  hashes = text.bytes.skip(0, "#")
-  if 1 <= hashes <= deepest_heading { next_word(text, hashes) } else { none }
-}
-
-// If this line is a list item, returns where its words start.
-fn item_start(text: Str) -> Size? {
-  indent = text.bytes.skip(0, blanks)
-  after_digits = text.bytes.skip(indent, digits)
-  sign = try text.get(after_digits)
-  is_item = if after_digits > indent { sign is '.' | ')' } else { sign is '-' | '*' | '+' }
-  if is_item { next_word(text, after_digits + 1) } else { none }
-}
-
-// Skips the blanks at `at`. Returns none if a word goes on there.
-fn next_word(text: Str, at: Size) -> Size? {
-  next = text.bytes.skip(at, blanks)
-  if next > at or at == text.size { next } else { none }
 }

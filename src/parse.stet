@@ -1,13 +1,12 @@
 // Finds the headings and list items of a Markdown file, and how they nest.
+import ./blocks { Block, opening_fence }
 import ./entry_text
-import ./lines { Line, are_lines_of, blanks, deepest_heading, heading_start, indent, is_divider }
-import ./lines { item_start, lines_of, underlined_level, width }
+import ./lines { Line, are_lines_of, deepest_heading, heading_start, indent, is_divider }
+import ./lines { item_start, lines_of, underlined_level }
 import ./outline { Entry, Outline }
 import ./places
-import ./problem { Problem }
 
 const digits = ascii_set("0123456789")
-const code_indent = 4
 const year_digits = 4
 
 // What a line is, which can depend on the kind of the one before it.
@@ -23,9 +22,6 @@ type Kind =
 
 // An entry that later lines may still be beneath. It ends at a line of the same or a lower level.
 data Unclosed { index: Size, level: Int }
-
-// The run of backticks or tildes that opened a code block.
-data Fence { line: Size, column: Int, sign: u8, size: Size }
 
 type Builder { entries: List<Entry> = [], unclosed: List<Unclosed> = [] }
   claim every at, entry in @entries { at < entry.end <= @entries.size }
@@ -48,7 +44,7 @@ pub fn read(source: Str) -> Outline {
 
   lines = lines_of(source)
   var builder = Builder {}, follows_blank = false
-  var fence: Fence? = none, comment_line: Size? = none
+  var block: Block? = none
   var previous = Kind.blank
   var unread_dates = List<Size>(), is_in_undated_task = false
   for index, line in lines {
@@ -59,23 +55,21 @@ pub fn read(source: Str) -> Outline {
     }
 
     if line.text.is_blank() { is_in_undated_task = false }
-    if fence is some(open) {
-      if open.hides_task(lines, index) { fail Problem.hidden_task(open.line, line.number) }
-      if open.hides_fence(line) { fail Problem.hidden_fence(open.line, line.number) }
-      if open.is_closed_by(line.text) { fence = none }
+    if block is some(open) {
+      if open.ends_on(lines, index) { block = none }
       previous = :block
       continue
     }
 
-    if comment_line is not none or line.text.trim_start().starts_with("<!--") {
-      comment_line = if line.text.contains("-->") { none } else { comment_line else line.number }
+    if blocks.starts_comment(line.text) {
+      if not blocks.ends_comment(line.text) { block = :comment(line.number) }
       previous = :block
       continue
     }
 
     is_wrapped = previous is :prose | :item(_) and builder.wraps_before_year(line.text)
     kind = if is_wrapped { Kind.prose } else { kind_of(lines, index, previous) }
-    if not is_wrapped { fence = opening_fence(line) }
+    if not is_wrapped and opening_fence(line) is some(fence) { block = :code(fence) }
     if entry_start(line.text, kind) is some((level, start)) {
       builder.add(level, line, start)
       added = builder.entries[builder.entries.size - 1]
@@ -86,7 +80,7 @@ pub fn read(source: Str) -> Outline {
     }
 
     if is_in_undated_task
-        and fence is none
+        and block is none
         and entry_text.mentions_date(line.text, is_prose: kind == :prose) {
       unread_dates.push(line.number)
     }
@@ -96,8 +90,7 @@ pub fn read(source: Str) -> Outline {
   }
 
   // Carrying on would silently hide every task below the one that was left open.
-  if fence is some(open) { fail Problem.unclosed_code(open.line) }
-  if comment_line is some(line) { fail Problem.unclosed_comment(line) }
+  if block is some(open) { fail open.never_closed() }
 
   builder.close(0)
   builder.keep_own_numbers(lines, source)
@@ -111,41 +104,6 @@ spec fn counts_nothing(entries: [Entry], lines: [Line], at: Int) -> Bool {
   entry.counts.size > 0
     and item_start(line.text) is not none
     and every below in at + 1..entry.end { entries.get(below)?.mark is none }
-}
-
-// A fence may follow a bullet. Backticks that come again on their line are inline code.
-fn opening_fence(line: Line) -> Fence? {
-  start = item_start(line.text) else line.text.bytes.skip(0, blanks)
-  text = line.text.bytes[start..]
-  sign = try text.first()
-  if sign is not '`' | '~' { return none }
-  size = text.find_where(byte => byte != sign) else text.size
-  if size < 3 or (sign == '`' and text[size..].has('`')) { return none }
-  Fence { line: line.number, column: width(line.text.bytes[..start]), sign, size }
-}
-
-// A fence that's well to the right of the opening one is part of the code, as in a docstring.
-fn Fence.is_closed_by(self, text: Str) -> Bool {
-  signs = text.trim().bytes
-  signs.size >= @size and signs.all(byte => byte == @sign) and indent(text) < @column + code_indent
-}
-
-// The line opens a block, and would close this one but for its words. So this one was probably left
-// open, and the next closing fence isn't its own.
-fn Fence.hides_fence(self, line: Line) -> Bool {
-  inner = opening_fence(line) else return false
-  item_start(line.text) is none
-    and @is_closed_by(line.text[..line.text.bytes.skip(0, blanks) + inner.size])
-    and not @is_closed_by(line.text)
-}
-
-// A task to the left of the fence may be unindented code, or may follow a block that was left open.
-// Guessing wrong would either rewrite the code or hide the task.
-fn Fence.hides_task(self, lines: [Line], index: Size) -> Bool {
-  text = lines[index].text
-  previous = if lines[index - 1].text.is_blank() { Kind.blank } else { Kind.prose }
-  (_, start) = entry_start(text, kind_of(lines, index, previous)) else return false
-  indent(text) < @column and entry_text.has_box(text[start..])
 }
 
 // The line looks like an item, but its number could be a year in a sentence, since it has no box

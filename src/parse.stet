@@ -1,24 +1,9 @@
 // Finds the headings and list items of a Markdown file, and how they nest.
-import ./blocks { Block, opening_fence }
 import ./entry_text
-import ./lines { Line, are_lines_of, deepest_heading, heading_start, indent, is_divider }
-import ./lines { item_start, lines_of, underlined_level }
+import ./line_kinds { Classifier, item_level }
+import ./lines { Line, are_lines_of, item_start, lines_of }
 import ./outline { Entry, Outline }
 import ./places
-
-const digits = ascii_set("0123456789")
-const year_digits = 4
-
-// What a line is, which can depend on the kind of the one before it.
-type Kind =
-  | blank
-  | block  // a line of a comment, or one after a code block's opening fence
-  | prose
-  | divider
-  | item(start: Size)
-  | heading(level: Int, start: Size)
-  | underlined_heading(level: Int)
-  | underline
 
 // An entry that later lines may still be beneath. It ends at a line of the same or a lower level.
 data Unclosed { index: Size, level: Int }
@@ -43,9 +28,7 @@ pub fn read(source: Str) -> Outline {
   }
 
   lines = lines_of(source)
-  var builder = Builder {}, follows_blank = false
-  var block: Block? = none
-  var previous = Kind.blank
+  var classifier = Classifier(), builder = Builder {}
   var unread_dates = List<Size>(), is_in_undated_task = false
   for index, line in lines {
     invariant every entry in builder.entries {
@@ -54,44 +37,29 @@ pub fn read(source: Str) -> Outline {
         and places.is_on_its_line(entry, source)
     }
 
-    if line.text.is_blank() { is_in_undated_task = false }
-    if block is some(open) {
-      if open.ends_on(lines, index) { block = none }
-      previous = :block
-      continue
-    }
-
-    if blocks.starts_comment(line.text) {
-      if not blocks.ends_comment(line.text) { block = :comment(line.number) }
-      previous = :block
-      continue
-    }
-
-    is_wrapped = previous is :prose | :item(_) and builder.wraps_before_year(line.text)
-    kind = if is_wrapped { Kind.prose } else { kind_of(lines, index, previous) }
-    if not is_wrapped and opening_fence(line) is some(fence) { block = :code(fence) }
-    if entry_start(line.text, kind) is some((level, start)) {
-      builder.add(level, line, start)
-      added = builder.entries[builder.entries.size - 1]
-      is_in_undated_task = added.is_open() and added.due is none
-    } else if kind == :divider or (follows_blank and not line.text.is_blank()) {
+    kind = classifier.next(lines, builder.unclosed.last()?.level)
+    match kind {
+      :item(level, start) | :heading(level, start) => builder.add(level, line, start)
+      :underlined_heading(level) => builder.add(level, line, 0)
       // A dividing line or a new paragraph ends the items that it isn't indented under.
-      builder.close(item_level(line.text))
+      :divider => builder.close(item_level(line.text))
+      :prose | :fence => if classifier.starts_paragraph() { builder.close(item_level(line.text)) }
+      :blank | :underline | :code | :comment => {}
     }
 
+    if builder.entries.last() is some(added) and added.line == line.number {
+      is_in_undated_task = added.is_open() and added.due is none
+    }
+
+    if line.text.is_blank() { is_in_undated_task = false }
     if is_in_undated_task
-        and block is none
+        and kind is not :fence | :code | :comment
         and entry_text.mentions_date(line.text, is_prose: kind == :prose) {
       unread_dates.push(line.number)
     }
-
-    follows_blank = line.text.is_blank()
-    previous = kind
   }
 
-  // Carrying on would silently hide every task below the one that was left open.
-  if block is some(open) { fail open.never_closed() }
-
+  classifier.finish()
   builder.close(0)
   builder.keep_own_numbers(lines, source)
   Outline.new(take builder.entries, unread_dates)
@@ -104,15 +72,6 @@ spec fn counts_nothing(entries: [Entry], lines: [Line], at: Int) -> Bool {
   entry.counts.size > 0
     and item_start(line.text) is not none
     and every below in at + 1..entry.end { entries.get(below)?.mark is none }
-}
-
-// The line looks like an item, but its number could be a year in a sentence, since it has no box
-// and wouldn't end an item.
-fn Builder.wraps_before_year(self, text: Str) -> Bool {
-  if text.trim_start().bytes.skip(0, digits) != year_digits { return false }
-  start = item_start(text) else return false
-  ends_item = @unclosed.last() is some(last) and last.level >= item_level(text)
-  not ends_item and not entry_text.has_box(text[start..])
 }
 
 fn Builder.add(edit self, level: Int, line: Line, start: Size) {
@@ -149,33 +108,5 @@ fn Builder.keep_own_numbers(edit self, lines: [Line], source: Str) {
     start = item_start(line.text) else continue
     words = line.text[start..]
     @entries[at] = entry_text.read(words, line.at + start, line.number, entry.end, may_count: false)
-  }
-}
-
-// A heading's level is its number of #s. Every item is deeper, by the column that it starts in.
-fn item_level(text: Str) -> Int { deepest_heading + 1 + indent(text) }
-
-fn kind_of(lines: [Line], index: Size, previous: Kind) -> Kind {
-  text = lines[index].text
-  if previous is :underlined_heading(_) { return :underline }
-  if is_divider(text) { return :divider }
-  if heading_start(text) is some(start) { return :heading(text.bytes.skip(0, "#"), start) }
-  if item_start(text) is some(start) { return :item(start) }
-  if previous is :blank | :block
-      and underlined_level(lines, index) is some(level)
-      and opening_fence(lines[index]) is none {
-    return :underlined_heading(level)
-  }
-
-  if text.is_blank() { :blank } else { :prose }
-}
-
-// If this line is a heading or a list item, returns its level and where its words start.
-fn entry_start(text: Str, kind: Kind) -> (Int, Size)? {
-  match kind {
-    :item(start) => (item_level(text), start)
-    :heading(level, start) => (level, start)
-    :underlined_heading(level) => (level, 0)
-    :blank | :block | :prose | :divider | :underline => none
   }
 }

@@ -4,6 +4,7 @@ import ./line_kinds { Classifier, item_level }
 import ./lines { Line, are_lines_of, item_start, lines_of }
 import ./outline { Entry, Outline }
 import ./places
+import ./unread_dates
 
 // An entry that later lines may still be beneath. It ends at a line of the same or a lower level.
 data Unclosed { index: Size, level: Int }
@@ -29,7 +30,6 @@ pub fn read(source: Str) -> Outline {
 
   lines = lines_of(source)
   var classifier = Classifier(), builder = Builder {}
-  var unread_dates = List<Size>(), is_in_undated_task = false
   for index, line in lines {
     invariant every entry in builder.entries {
       entry.line <= index
@@ -37,8 +37,7 @@ pub fn read(source: Str) -> Outline {
         and places.is_on_its_line(entry, source)
     }
 
-    kind = classifier.next(lines, builder.unclosed.last()?.level)
-    match kind {
+    match classifier.next(lines, builder.unclosed.last()?.level) {
       :item(level, start) | :heading(level, start) => builder.add(level, line, start)
       :underlined_heading(level) => builder.add(level, line, 0)
       // A dividing line or a new paragraph ends the items that it isn't indented under.
@@ -46,23 +45,13 @@ pub fn read(source: Str) -> Outline {
       :prose | :fence => if classifier.starts_paragraph() { builder.close(item_level(line.text)) }
       :blank | :underline | :code | :comment => {}
     }
-
-    if builder.entries.last() is some(added) and added.line == line.number {
-      is_in_undated_task = added.is_open() and added.due is none
-    }
-
-    if line.text.is_blank() { is_in_undated_task = false }
-    if is_in_undated_task
-        and kind is not :fence | :code | :comment
-        and entry_text.mentions_date(line.text, is_prose: kind == :prose) {
-      unread_dates.push(line.number)
-    }
   }
 
   classifier.finish()
   builder.close(0)
   builder.keep_own_numbers(lines, source)
-  Outline.new(take builder.entries, unread_dates)
+  unread = unread_dates.find(builder.entries, lines, classifier.kinds)
+  Outline.new(take builder.entries, unread)
 }
 
 // The entry is a list item that has a count, but no box beneath it.

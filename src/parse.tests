@@ -71,7 +71,3 @@ test "a quote has no special meaning" { expect paths("> - [ ] b\n- [ ] c") == ["
 pub fn without_places(entry: Entry) -> (Text, Size, Bool, List<Text>) {
   (entry.title_with_counts(), entry.end, entry.is_open(), entry.tags)
 }
-
-test "a dividing line doesn't hide an unread date" {
-  expect read("- [ ] a\n{each("---", "  * * *")}\n  <2027-01-05>").unread_dates == [3]
-}

@@ -1,6 +1,7 @@
 // The warning about a date that's written where it isn't read.
 import server/scenarios { CommandResult, run_command }
-import /src/helpers { with_notes }
+import ./helpers { with_notes }
+import ./parse
 
 test "show warns of a date with slashes or on a second line, and a change doesn't" with scenarios {
   advice = "this date isn't read. Write it like <2027-01-31>, on the task's first line\n"
@@ -74,4 +75,13 @@ test "show warns of just those lines of an undated task that look like they have
     expect shown.stderr.lines().map(line => copy line.cut('.').0)
       == expected.map(line => "agenda: line {line}: this date isn't read")
   })
+}
+
+test "a dividing line doesn't hide an unread date" {
+  expect parse.read("- [ ] a\n{each("---", "  * * *")}\n  <2027-01-05>").unread_dates == [3]
+}
+
+test "a blank line ends the search, even in a comment or a code block" {
+  block = each("<!--\n\n-->", "~~~\n\n~~~")
+  expect parse.read("- [ ] a\n{block}\n  <2027-01-05>").unread_dates.is_empty()
 }

@@ -1,7 +1,7 @@
 // Reads what a heading or a list item says: its box, its title and the markers among its words.
 import time { Date }
 import unicode
-import ./markup { Brackets }
+import ./markup { Markup }
 import ./outline { Due, Entry, Mark }
 import ./places
 import ./problem { Problem }
@@ -18,24 +18,19 @@ pub fn read(text: Str, at: Size, line: Size, end: Size, may_count: Bool = true) 
   claim if succeeds { places.is_written_in(result, text, at) }
   claim if succeeds and not may_count { result.counts.is_empty() }
 
-  brackets = Brackets(text)
-  markers = brackets.marker_starts(text, pair => {
+  line_markup = Markup(text)
+  markers = line_markup.marker_starts(text, pair => {
     pair == ordered or (may_count and count_shape(pair) is not none)
   })
 
   var entry = Entry { line, title: "", end, mark: read_mark(text, at) }
   var title = "", kept_from = if entry.mark is none { 0 } else { "[ ]".size }
-  var position = kept_from
-  while position < text.size {
-    if brackets.end_of_verbatim(text, position) is some(after) {
-      position = after
-    } else if read_marker(edit entry, text, position, at, markers) is some(size) {
+  for position in line_markup.signs {
+    if read_marker(edit entry, text, position, at, markers) is some(size) {
       title.add(text[kept_from..position])
-      position += size
-      kept_from = position
-    } else {
-      if read_tag(text, position) is some(tag) { entry.tags.push(tag) }
-      position += 1
+      kept_from = position + size
+    } else if read_tag(text, position) is some(tag) {
+      entry.tags.push(tag)
     }
   }
 
@@ -66,7 +61,7 @@ fn read_marker(
   claim places.is_written_in(entry, text, at)
 
   rest = text.bytes[position..]
-  if entry.mark is not none and looks_like_date(rest) {
+  if entry.mark is not none and must_be_date(rest) {
     if entry.due is not none { fail Problem.two_dates(entry.line) }
     close = rest.find('>') else fail Problem.bad_date(entry.line)
     due = read_due(text[position + 1..position + close], at + position + 1)
@@ -114,34 +109,14 @@ fn end_of_number(text: [u8], at: Size) -> Size? {
   if end - at > 1 and text[at] == '0' { none } else { end }
 }
 
+// If the text starts as any date does, with a < and four digits, returns what follows those.
+pub fn after_year(text: [u8]) -> [u8]? {
+  has_year = text is ['<', _, _, _, _, ..] and text[1..5].all(byte => byte.is_digit())
+  if has_year { text[5..] } else { none }
+}
+
 // Whatever starts like <2027- has to be a date, so that a typo can't make a deadline vanish.
-fn looks_like_date(text: [u8]) -> Bool {
-  text is ['<', _, _, _, _, '-', ..] and text[1..5].all(byte => byte.is_digit())
-}
-
-// Outside inline code and links' addresses, the line has something that starts like <2027-0,
-// <2027/0 or <2027.0.
-pub fn mentions_date(text: Str, is_prose: Bool) -> Bool {
-  if not text.has('<') { return false }  // Most lines stop here, which is much quicker.
-
-  brackets = Brackets(text, may_be_wrapped: is_prose)
-  var position = 0
-  while position < text.size {
-    if brackets.end_of_verbatim(text, position) is some(after) {
-      position = after
-      continue
-    }
-
-    rest = text.bytes[position..]
-    if rest is ['<', _, _, _, _, '-' | '/' | '.', '0'..='9', ..] and rest.skip(1, digits) == 5 {
-      return true
-    }
-
-    position += 1
-  }
-
-  false
-}
+fn must_be_date(text: [u8]) -> Bool { after_year(text) is some(['-', ..]) }
 
 // Reads what's between the angle brackets.
 fn read_due(text: Str, at: Size) -> Due? {

@@ -1,23 +1,69 @@
-// Tells the brackets that can be markers from those in inline code, in links or joined to words.
+// Tells the signs that can start a marker from those in inline code, in links or joined to words.
 
 data Span { at: Size, end: Size }
 
-// The brackets on a line.
-pub type Brackets {
-  // The pairs of square ones that aren't inside code, another pair or a link's (address).
+// What one walk along a line finds. It passes over inline code, escapes and links' <addresses>.
+pub type Markup {
+  // Where each #, [ and < is, from left to right. Every tag, date and other marker starts at one.
+  pub readonly signs: List<Size>,
+  // The pairs of square brackets that aren't inside another pair or a link's (address).
   outermost: List<Span>,
-  // Where each link's <address> ends, by where it starts.
-  addresses: Map<Size, Size>,
 }
 
-// If inline code, an escaped sign or a link's <address> starts at `position`, returns where it
-// ends.
-pub fn Brackets.end_of_verbatim(self, text: Str, position: Size) -> Size? {
-  if text[position] == '<' { @addresses.get(position) } else { end_of_literal(text, position) }
+// A line that `may_be_wrapped` can begin in the middle of a link's words.
+pub fn Markup.new(text: Str, may_be_wrapped: Bool = false) -> Markup {
+  var signs = List<Size>(), pairs = List<Span>()
+  var open_brackets = List<Size>(), open_parentheses = List<Size>()
+  var may_end_wrapped_link = may_be_wrapped
+
+  // A link's (address) would start here, right after the latest ] that closed something.
+  var link_at: Size? = none
+  var position = 0
+  while position < text.size {
+    if end_of_code_or_escape(text, position) is some(end) {
+      position = end
+      continue
+    }
+
+    match text[position] {
+      '#' => signs.push(position)
+      '[' => {
+        signs.push(position)
+        open_brackets.push(position)
+      }
+      ']' => if open_brackets.pop() is some(at) {
+        drop_after(edit pairs, at)
+        pairs.push(Span { at, end: position + 1 })
+        link_at = position + 1
+      } else if may_end_wrapped_link {
+        may_end_wrapped_link = false
+        pairs.clear()
+        link_at = position + 1
+      }
+      '(' => if link_at == position or not open_parentheses.is_empty() {
+        open_parentheses.push(position)
+      }
+      ')' => if open_parentheses.pop() is some(at) { drop_after(edit pairs, at) }
+      '<' => {
+        starts_address = link_at == position - 1 and text[position - 1] == '('
+        if starts_address and end_of_address(text, position) is some(end) {
+          position = end
+          continue
+        }
+
+        signs.push(position)
+      }
+      else => {}
+    }
+
+    position += 1
+  }
+
+  Markup { signs, outermost: pairs }
 }
 
 // If inline code or an escaped sign starts at `position`, returns where it ends.
-fn end_of_literal(text: Str, position: Size) -> Size? {
+fn end_of_code_or_escape(text: Str, position: Size) -> Size? {
   match text.bytes[position..] {
     ['`', ..] => end_of_code(text, position)
     ['\\', '\\' | '`' | '[' | ']', ..] => position + 2
@@ -38,9 +84,24 @@ fn end_of_code(text: Str, start: Size) -> Size {
   after_opening
 }
 
+// As in Markdown, an address can't hold another <, so one that's left open never takes in a date.
+fn end_of_address(text: Str, start: Size) -> Size? {
+  var position = start + 1
+  while position < text.size and text[position] != '<' {
+    if text[position] == '>' { return position + 1 }
+    position += if text[position] == '\\' { 2 } else { 1 }
+  }
+
+  none
+}
+
+fn drop_after(edit spans: List<Span>, at: Size) {
+  spans.truncate(spans.partition_point(span => span.at < at))
+}
+
 // Returns where each marker starts. Brackets that touch are judged together, since [1/2][50%] is
 // two counts but [1/2][label] is a link.
-pub fn Brackets.marker_starts(self, text: Str, has_marker_shape: fn([u8]) -> Bool) -> Set<Size> {
+pub fn Markup.marker_starts(self, text: Str, has_marker_shape: fn([u8]) -> Bool) -> Set<Size> {
   claim every at in result {
     any end in at..=text.size { has_marker_shape(text.bytes[at..end]) }
   }
@@ -71,56 +132,4 @@ pub fn follows_space(text: Str, at: Size) -> Bool {
   var before = text[..at].chars
   last = before.next_back() else return true
   last.is_space()
-}
-
-// A line that `may_be_wrapped` can begin in the middle of a link's words.
-pub fn Brackets.new(text: Str, may_be_wrapped: Bool = false) -> Brackets {
-  var spans = List<Span>(), brackets = List<Size>(), parentheses = List<Size>()
-  var addresses = Map<Size, Size>(), position = 0
-  if may_be_wrapped { brackets.push(0) }
-  while position < text.size {
-    if end_of_literal(text, position) is some(end) {
-      position = end
-      continue
-    }
-
-    match text[position] {
-      '[' => brackets.push(position)
-      ']' => if brackets.pop() is some(at) {
-        drop_after(edit spans, at)
-        spans.push(Span { at, end: position + 1 })
-      }
-      '(' => if spans.last()?.end == position or not parentheses.is_empty() {
-        parentheses.push(position)
-      }
-      ')' => if parentheses.pop() is some(at) { drop_after(edit spans, at) }
-      '<' => if spans.last()?.end == position - 1
-          and text[position - 1] == '('
-          and end_of_address(text, position) is some(end) {
-        addresses[position] = end
-        position = end
-        continue
-      }
-      else => {}
-    }
-
-    position += 1
-  }
-
-  Brackets { outermost: spans, addresses }
-}
-
-// As in Markdown, an address can't hold another <, so one that's left open never takes in a date.
-fn end_of_address(text: Str, start: Size) -> Size? {
-  var position = start + 1
-  while position < text.size and text[position] != '<' {
-    if text[position] == '>' { return position + 1 }
-    position += if text[position] == '\\' { 2 } else { 1 }
-  }
-
-  none
-}
-
-fn drop_after(edit spans: List<Span>, at: Size) {
-  spans.truncate(spans.partition_point(span => span.at < at))
 }

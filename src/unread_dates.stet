@@ -2,6 +2,7 @@
 import ./entry_text
 import ./line_kinds { Kind }
 import ./lines { Line }
+import ./markup { Markup }
 import ./outline { Entry }
 
 // Returns the numbers of the lines that have one. It looks at each unfinished task with no date,
@@ -17,9 +18,19 @@ pub fn find(entries: [Entry], lines: [Line], kinds: [Kind]) -> List<Size> {
       if line.text.is_blank() { break }
       is_prose = kinds[index] is :prose
       if not is_prose and line.number != entry.line { continue }
-      if entry_text.mentions_date(line.text, is_prose) { found.push(line.number) }
+      if mentions_date(line.text, is_prose) { found.push(line.number) }
     }
   }
 
   found
+}
+
+// Outside inline code and links' addresses, the line has something that starts like <2027-0,
+// <2027/0 or <2027.0.
+fn mentions_date(text: Str, is_prose: Bool) -> Bool {
+  if not text.has('<') { return false }  // Most lines stop here, which is much quicker.
+
+  Markup(text, may_be_wrapped: is_prose).signs.any(at => {
+    entry_text.after_year(text.bytes[at..]) is some(['-' | '/' | '.', '0'..='9', ..])
+  })
 }

@@ -77,9 +77,6 @@ fn read_marker(
 
   (style, size) = try count_shape(rest)
   end = position + size
-
-  // Some editors write [/] in place of a box, for a task that has been started.
-  if unicode.trim(text[..end]) == "[/]" { return none }
   entry.counts.push(Count { at: at + position, end: at + end, style, text: text[position..end] })
   size
 }

@@ -1,4 +1,5 @@
 // Tells the signs that can start a marker from those in inline code, in links or joined to words.
+import unicode
 
 data Span { at: Size, end: Size }
 
@@ -114,12 +115,17 @@ pub fn Markup.marker_starts(self, text: Str, has_marker_shape: fn([u8]) -> Bool)
     first = last + 1
     if not starts_word(text, touching[0].at) or text.get(span.end) == '(' { continue }
     if touching.all(pair => has_marker_shape(text.bytes[pair.at..pair.end])) {
-      for pair in touching { starts.add(pair.at) }
+      for pair in touching {
+        if not is_started_box(text, pair) { starts.add(pair.at) }
+      }
     }
   }
 
   starts
 }
+
+// Some editors write [/] in place of a box, for a task that has been started.
+fn is_started_box(text: Str, pair: Span) -> Bool { unicode.trim(text[..pair.end]) == "[/]" }
 
 // A word may start with parentheses.
 fn starts_word(text: Str, at: Size) -> Bool {

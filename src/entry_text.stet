@@ -29,8 +29,8 @@ pub fn read(text: Str, at: Size, line: Size, end: Size, may_count: Bool = true) 
     if read_marker(edit entry, text, position, at, markers) is some(size) {
       title.add(text[kept_from..position])
       kept_from = position + size
-    } else if read_tag(text, position) is some(tag) {
-      entry.tags.push(tag)
+    } else if tag_name(text[position..]) is some(name) {
+      entry.tags.push(unicode.name_key(name))
     }
   }
 
@@ -125,11 +125,6 @@ fn read_due(text: Str, at: Size) -> Due? {
   date = try Date.parse(day)
   repeat = rest else return Due { at, date }
   Due { at, date, repeat: try Repeat.parse(repeat.trim()) }
-}
-
-fn read_tag(text: Str, position: Size) -> Text? {
-  if text[position] != '#' or not markup.follows_space(text, position) { return none }
-  unicode.name_key(try tag_name(text[position..]))
 }
 
 // Returns the name of the tag that `text` starts with. A number such as #12 isn't one.

@@ -5,7 +5,8 @@ data Span { at: Size, end: Size }
 
 // What one walk along a line finds. It passes over inline code, escapes and links' <addresses>.
 pub type Markup {
-  // Where each #, [ and < is, from left to right. Every tag, date and other marker starts at one.
+  // Where a marker could start, from left to right: at each [, each <, and each # that starts a
+  // word.
   pub readonly signs: List<Size>,
   // The pairs of square brackets that aren't inside another pair or a link's (address).
   outermost: List<Span>,
@@ -27,7 +28,7 @@ pub fn Markup.new(text: Str, may_be_wrapped: Bool = false) -> Markup {
     }
 
     match text[position] {
-      '#' => signs.push(position)
+      '#' => if follows_space(text, position) { signs.push(position) }
       '[' => {
         signs.push(position)
         open_brackets.push(position)
@@ -134,7 +135,7 @@ fn starts_word(text: Str, at: Size) -> Bool {
 }
 
 // `at` is the start of the text, or comes right after a space of any kind.
-pub fn follows_space(text: Str, at: Size) -> Bool {
+fn follows_space(text: Str, at: Size) -> Bool {
   var before = text[..at].chars
   last = before.next_back() else return true
   last.is_space()

@@ -4,6 +4,7 @@ import unicode
 import ./ordering
 import ./outline { Due, Entry, Outline, counts_are_true }
 import ./problem { Problem }
+import ./wording
 
 part proofs/checkoff
 
@@ -131,7 +132,7 @@ pub fn find_task(notes: Outline, source: Str, name: Str) -> Size {
   matches = if whole.is_empty() { partial } else { whole }
   open = matches.filter(at => notes.entries[at].is_open())
   if open.size > 1 {
-    fail Problem.several_matches(open.map(at => notes.mention(at)))
+    fail Problem.several_matches(open.map(at => wording.with_true_counts(notes, at)))
   }
 
   prove every task in matches {
@@ -179,7 +180,9 @@ pub fn check_off(notes: Outline, task: Size, options: Options) -> Outline {
     }
   }
 
-  if not notes.entries[task].is_open() { fail Problem.already_done(notes.mention(task)) }
+  if not notes.entries[task].is_open() {
+    fail Problem.already_done(wording.with_true_counts(notes, task))
+  }
 
   // The boxes come first, since a step doesn't wait for those that are finished along with it.
   var after = with_boxes_checked(notes, task, options)
@@ -233,13 +236,15 @@ fn move_dates(
     entry = notes.entries[at]
     if not entry.is_open() { continue }
     if waits[at] is some(wait) {
-      earlier = notes.mention(wait.task)
-      if at == task { fail Problem.waiting(notes.mention(at), earlier) }
-      fail Problem.behind_repeat(notes.mention(at), earlier)
+      later = wording.with_true_counts(notes, at)
+      earlier = wording.with_true_counts(notes, wait.task)
+      if at == task { fail Problem.waiting(later, earlier) }
+      fail Problem.behind_repeat(later, earlier)
     }
 
     if repeats(entry, options) {
-      next = next_date(entry, options.today) else fail Problem.past_last_date(notes.mention(at))
+      next = next_date(entry, options.today)
+        else fail Problem.past_last_date(wording.with_true_counts(notes, at))
       after.move_date(at, next)
     }
   }

@@ -1,5 +1,4 @@
 // An outline as a flat list of its headings and list items, in the order of the file.
-import printf
 import time { Date }
 import ./progress { Count, Tally }
 import ./repeat { Repeat }
@@ -30,22 +29,6 @@ pub fn Entry.is_checked(self) -> Bool { @mark is some(mark) and mark.is_checked 
 
 // Its box or its date isn't what it was.
 pub fn Entry.has_moved_on(self, was: Entry) -> Bool { @mark != was.mark or @due != was.due }
-
-pub fn Entry.title_with_counts(self) -> Text {
-  var text = copy @title
-  for count in @counts {
-    if not text.is_empty() { text.add(" ") }
-    text.add(count.text)
-  }
-
-  text
-}
-
-// Names the entry with the counts that it holds. Unless they've just been set, those may be out of
-// date, so a message usually needs `Outline.mention`.
-pub fn Entry.quote(self) -> Text {
-  "line {@line}: {printf.replace_control_chars(@title_with_counts())}"
-}
 
 pub type Outline {
   pub readonly entries: List<Entry>,
@@ -143,11 +126,6 @@ pub fn Outline.true_counts(self, at: Size) -> List<Count> {
 
   tally = @tally(at)
   @entries[at].counts.map(count => Count { ..count, text: tally.label(count.style) })
-}
-
-// Names an entry in a message, with its true counts whatever the file says.
-pub fn Outline.mention(self, at: Size) -> Text {
-  Entry { ..@entries[at], counts: @true_counts(at) }.quote()
 }
 
 // Lists the entries that have a count which doesn't match their boxes.

@@ -1,4 +1,5 @@
 import ./outline { Mark }
+import ./wording
 
 // Describes each entry by the titles from the top of the outline down to it.
 pub fn paths(source: Str) -> List<Text> {
@@ -69,5 +70,5 @@ test "only a space, x or X makes a box" {
 test "a quote has no special meaning" { expect paths("> - [ ] b\n- [ ] c") == ["c"] }
 
 pub fn without_places(entry: Entry) -> (Text, Size, Bool, List<Text>) {
-  (entry.title_with_counts(), entry.end, entry.is_open(), entry.tags)
+  (wording.title_and_stored_counts(entry), entry.end, entry.is_open(), entry.tags)
 }

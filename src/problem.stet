@@ -1,7 +1,7 @@
 // Why a command stops, when the cause is in the notes or in what was asked of them.
 import unicode
 
-// A task is given here as its `Outline.mention`.
+// A task is given here as `wording.with_true_counts` names it.
 pub type Problem =
   | unclosed_code(line: Size)
   | hidden_task(fence_line: Size, task_line: Size)
@@ -28,8 +28,7 @@ pub fn Problem.message(self) -> Text {
     :bad_date(line) => "line {line}: expected a real date, such as <2027-01-31> or <2027-01-31 +1w>"
     :two_dates(line) => "line {line}: a task can have only one date"
     :no_task_on(line) => "there's no task on line {line}"
-    :no_match(name) =>
-      "no task matches \"{unicode.split_where(name, char => char.is_space()).join(" ")}\""
+    :no_match(name) => "no task matches \"{with_plain_spaces(name)}\""
     :several_matches(tasks) => "several tasks match, so give a line number\n  " + tasks.join("\n  ")
     :already_done(task) => "{task} is already checked off"
     :waiting(task, earlier) => "{task} waits for {earlier}"
@@ -37,4 +36,10 @@ pub fn Problem.message(self) -> Text {
       "{task} waits for {earlier}, which repeats. --final finishes it"
     :past_last_date(task) => "{task} can't repeat after the year 9999. --final finishes it"
   }
+}
+
+// Any kind of space is printed as a plain one, so a line break can't split the message. Unlike a
+// title or a search key, a name is quoted as it was typed, so no space is dropped.
+fn with_plain_spaces(name: Str) -> Text {
+  unicode.split_where(name, char => char.is_space()).join(" ")
 }

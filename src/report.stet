@@ -5,6 +5,7 @@ import ./agenda { Item, Section }
 import ./ordering
 import ./outline { Entry, Outline }
 import ./week { Plan, Row }
+import ./wording
 
 const weekdays = ["Mon", "Tue", "Wed", "Thu", "Fri", "Sat", "Sun"]
 
@@ -103,7 +104,7 @@ fn Columns.add_task(
 // for each row that names a large task would be slow.
 fn Columns.add_reason(self, edit output: Text, relation: Str, other: Entry) {
   indent = " ".repeat(@line_width + @date_width)
-  output.add("    {indent}  {relation} {other.quote()}\n")
+  output.add("    {indent}  {relation} {wording.with_stored_counts(other)}\n")
 }
 
 fn date_column(entry: Entry) -> Text {
@@ -115,9 +116,9 @@ fn date_column(entry: Entry) -> Text {
 fn format_date(date: Date) -> Text { "{weekdays[date.weekday() - 1]} {date}" }
 
 fn describe(notes: Outline, item: Item) -> Text {
-  var text = notes.entries[item.task].title_with_counts()
+  var text = wording.title_and_stored_counts(notes.entries[item.task])
   if not item.above.is_empty() {
-    path = item.above.map(at => notes.entries[at].title_with_counts()).join(" > ")
+    path = item.above.map(at => wording.title_and_stored_counts(notes.entries[at])).join(" > ")
     text.add("  ({path})")
   }
 
@@ -131,7 +132,7 @@ pub fn format_check_off(before: Outline, after: Outline, task: Size) -> Text {
   for at in task..after.entries[task].end {
     entry = after.entries[at]
     if not entry.has_moved_on(before.entries[at]) { continue }
-    output.add("Checked off {before.entries[at].quote()}\n")
+    output.add("Checked off {wording.with_stored_counts(before.entries[at])}\n")
     if entry.is_open() and entry.due is some(due) {
       output.add("Due again on {format_date(due.date)}\n")
     }
@@ -141,7 +142,7 @@ pub fn format_check_off(before: Outline, after: Outline, task: Size) -> Text {
   waited = ordering.waits(before)
   for at, wait in ordering.waits(after) {
     if after.entries[at].is_open() and waited[at] is not none and wait is none {
-      output.add("Now ready: {after.mention(at)}\n")
+      output.add("Now ready: {wording.with_true_counts(after, at)}\n")
     }
   }
 
@@ -156,7 +157,7 @@ pub fn format_new_counts(before: Outline, after: Outline) -> Text {
   for at, entry in after.entries {
     if entry.counts == before.entries[at].counts { continue }
     was = before.entries[at].counts.map(count => count.text[..]).join(" ")
-    output.add("Recounted {entry.quote()} (was {was})\n")
+    output.add("Recounted {wording.with_stored_counts(entry)} (was {was})\n")
   }
 
   output

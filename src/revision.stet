@@ -1,6 +1,7 @@
 // What `done` and `recount` make of a file. The claims here are about its bytes.
 import time
 import ./checkoff { Options }
+import ./naming
 import ./outline { Entry, Outline }
 import ./parse
 import ./progress
@@ -92,11 +93,10 @@ pub fn recount(source: Str) -> Revision {
 
 pub fn check_off(source: Str, name: Str, options: Options) -> Revision {
   claim if succeeds {
-    parse.read(source) returns notes and checkoff.find_task(notes, source, name) returns _
+    parse.read(source) returns notes and naming.find_task(notes, source, name) returns _
   }
 
-  claim if parse.read(source) returns notes
-      and checkoff.find_task(notes, source, name) returns task {
+  claim if parse.read(source) returns notes and naming.find_task(notes, source, name) returns task {
     succeeds == checkoff.is_allowed(notes, task, options)
       and if succeeds {
         differs_by(source, result.text, patch => is_check_off(notes, task, options, patch))
@@ -104,7 +104,7 @@ pub fn check_off(source: Str, name: Str, options: Options) -> Revision {
   }
 
   before = parse.read(source)
-  task = checkoff.find_task(before, source, name)
+  task = naming.find_task(before, source, name)
   after = checkoff.check_off(before, task, options)
   patches = rewrite.changes(before, after)
   proof changes_are_check_off(before, after, task, options)

@@ -2,7 +2,7 @@
 import time { Date }
 import unicode
 import ./markup { Markup }
-import ./outline { Due, Entry, Mark }
+import ./outline { Due, Entry, Mark, Span }
 import ./places
 import ./problem { Problem }
 import ./progress { Count, Style }
@@ -23,8 +23,11 @@ pub fn read(text: Str, at: Size, line: Size, end: Size, may_count: Bool = true) 
     pair == ordered or (may_count and count_shape(pair) is not none)
   })
 
-  var entry = Entry { line, title: "", end, mark: read_mark(text, at) }
-  var title = "", kept_from = if entry.mark is none { 0 } else { "[ ]".size }
+  mark = read_mark(text, at)
+  after_box = if mark is none { 0 } else { "[ ]".size }
+  written = Span { at: at + after_box, end: at + text.size }
+  var entry = Entry { line, title: "", written, end, mark }
+  var title = "", kept_from = after_box
   for position in line_markup.signs {
     if read_marker(edit entry, text, position, at, markers) is some(size) {
       title.add(text[kept_from..position])

@@ -38,7 +38,8 @@ test "a task has one date" {
 }
 
 test "[ordered] is a marker only where it stands alone" {
-  expect entry("Shed [ordered]") == Entry { line: 1, end: 1, title: "Shed", is_ordered: true }
+  expect entry("Shed [ordered]")
+    == Entry { line: 1, end: 1, title: "Shed", written: Span { at: 0, end: 14 }, is_ordered: true }
   expect not entry(each("a[ordered]", "[ordered](link)", "`[ordered]`", "ordered")).is_ordered
 }
 

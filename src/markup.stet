@@ -1,7 +1,6 @@
 // Tells the signs that can start a marker from those in inline code, in links or joined to words.
 import unicode
-
-data Span { at: Size, end: Size }
+import ./outline { Span }
 
 // What one walk along a line finds. It passes over inline code, escapes and links' <addresses>.
 pub type Markup {

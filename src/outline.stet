@@ -3,6 +3,9 @@ import time { Date }
 import ./progress { Count, Tally }
 import ./repeat { Repeat }
 
+// The bytes `at..end` of a file, or of a line.
+pub data Span { at: Size, end: Size }
+
 // The place between a checkbox's brackets. `at` is a byte offset in the file.
 pub data Mark { at: Size, is_checked: Bool }
 
@@ -13,6 +16,8 @@ pub data Due { at: Size, date: Date, repeat: Repeat? = none }
 pub data Entry {
   line: Size,
   title: Text,
+  // Where all that's written after its box is in the file. With no box, it's all after the bullet.
+  written: Span,
   // The entries beneath this one are those that follow it, up to but not including this index.
   end: Size,
   mark: Mark? = none,

@@ -1,4 +1,4 @@
-import ./outline { Mark }
+import ./outline { Mark, Span }
 import ./wording
 
 // Describes each entry by the titles from the top of the outline down to it.
@@ -43,8 +43,14 @@ test "a box comes first on a heading or an item" {
 
 test "a byte-order mark and CR LF are allowed, and count in offsets" {
   expect read("\u{feff}# é\r\n- [x] b\r\n").entries == [
-    Entry { line: 1, title: "é", end: 2 },
-    Entry { line: 2, title: "b", end: 2, mark: Mark { at: 12, is_checked: true } },
+    Entry { line: 1, title: "é", written: Span { at: 5, end: 7 }, end: 2 },
+    Entry {
+      line: 2,
+      title: "b",
+      written: Span { at: 14, end: 16 },
+      end: 2,
+      mark: Mark { at: 12, is_checked: true },
+    },
   ]
 }
 

@@ -76,6 +76,7 @@ fn expect_lost_counts_shown(source: Str, revised: Revision) {
 pub fn without_offsets(notes: Outline) -> List<Entry> {
   var entries = copy notes.entries
   for edit entry in entries {
+    entry.written = outline.Span { at: 0, end: 0 }
     if edit entry.mark is some(mark) { mark.at = 0 }
     if edit entry.due is some(due) { due.at = 0 }
     for edit count in entry.counts { (count.at, count.end) = (0, 0) }

@@ -205,9 +205,9 @@ break none of them. An entry is a heading or a list item. Saving and printing ar
   of its own, on its day, or else is counted once, as later or as undated. Its `(again)` rows are on
   just the days of the plan that its later rounds fall on, one a day, and a waiting task has none.
 - **Names.** A number, with or without spaces around it, only ever picks the task on that line.
-  Words only pick a task if they're one of its whole names or are in its title. A whole name wins over
-  a part of a title, and a task is never picked if another unfinished one matches equally. Which names
-  with markers count as whole is only tested.
+  Words with no `#`, `[` or `<` pick a task only if they're its title or a part of it. Other words may
+  also be one of its whole names, and which of those count as whole is only tested. A whole name wins over
+  a part of a title, and a task is never picked if another unfinished one matches equally.
 
 ## What's only tested
 - **Understanding the Markdown:** that every entry and marker is found and nothing in prose, code

@@ -20,6 +20,10 @@ spec fn is_number(typed: [u8]) -> Bool {
   typed.size > 0 and every byte in typed { '0' <= byte <= '9' }
 }
 
+spec fn is_plain(typed: [u8]) -> Bool {
+  every byte in typed { byte is not '#' | '[' | '<' }
+}
+
 // How well the key fits, going by the entry's title alone.
 spec fn title_fit(entry: Entry, key: Text) -> Fit {
   title = unicode.name_key(entry.title)
@@ -60,6 +64,12 @@ pub fn find_task(notes: Outline, source: Str, typed: Str) -> Size {
     is_best_fit(notes, result, fits_of(notes, source, typed))
   }
 
+  // Words with no #, [ or < pick a task only by its title.
+  claim if succeeds and not is_number(unicode.trim(typed)) and is_plain(typed) {
+    key = search_key(typed)
+    is_best_fit(notes, result, notes.entries.map(entry => title_fit(entry, key)))
+  }
+
   trimmed = unicode.trim(typed)
   if trimmed.parse_digits(10) is some(line) {
     return notes.entries.find_where(entry => entry.line == line and entry.mark is not none)
@@ -96,10 +106,14 @@ pub fn find_task(notes: Outline, source: Str, typed: Str) -> Size {
 fn fits_of(notes: Outline, source: Str, typed: Str) -> List<Fit> {
   claim result.size == notes.entries.size
 
-  // Each fits as its title does, except that a task may have other whole names.
+  // Each fits as its title does, except that a name with markers may be another whole name of a
+  // task.
   claim every at, entry in notes.entries {
     result[at] == title_fit(entry, search_key(typed))
-      or (result[at] == :whole and entry.mark is not none and not search_key(typed).is_empty())
+      or (result[at] == :whole
+        and not is_plain(typed)
+        and entry.mark is not none
+        and not search_key(typed).is_empty())
   }
 
   name = Name { key: search_key(typed), may_have_markers: typed.find_in(marker_signs) is not none }

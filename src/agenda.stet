@@ -44,15 +44,14 @@ pub fn build(notes: Outline, today: Date, wanted_tags: [Text]) -> List<Item> {
     (item.section != :waiting) == ordering.is_free(notes, item.task)
   }
 
-  // No finished task is listed, none is listed twice, and with no filter none is left out.
+  // No finished task is listed, and none is listed twice.
   claim every item in result {
     item.task < notes.entries.size and notes.entries[item.task].is_open()
   }
 
   claim every at in 1..result.size { result[at - 1].task < result[at].task }
-  claim if wanted_tags.is_empty() { result.size == notes.entries.count(entry => entry.is_open()) }
 
-  // The filter keeps just the tasks that have every wanted tag.
+  // It has just the unfinished tasks that have every wanted tag, so with no filter it has them all.
   claim every task, entry in notes.entries {
     result.any(item => item.task == task)
       == (entry.is_open() and every tag in wanted_tags { has_tag(notes, task, tag) })

@@ -1,9 +1,9 @@
 import ./helpers { date_of }
 import ./repeat { Rule, Unit }
 
-fn listed(due: Str, rule: Str, start: Str, last: Str) -> Text {
+fn listed(due: Str, rule: Str, done_on: Str, last: Str) -> Text {
   parsed = Repeat.parse(rule) else panic("not a repeat")
-  later(parsed, date_of(due), date_of(start), date_of(last)).map(date => "{date}").join(" ")
+  later(parsed, date_of(due), date_of(done_on), date_of(last)).map(date => "{date}").join(" ")
 }
 
 test "only + can come round again on the day that it's checked off" {
@@ -27,9 +27,9 @@ test "the rounds stop where done would refuse" {
 }
 
 // Lives through each day, and checks the task off whenever it's due.
-fn lived_through(rule: Repeat, due: Date, start: Date, last: Date) -> List<Date> {
-  var dates = List<Date>(), date = rule.next(due, start) else panic("out of range")
-  for today in start.through(last) {
+fn lived_through(rule: Repeat, due: Date, done_on: Date, last: Date) -> List<Date> {
+  var dates = List<Date>(), date = rule.next(due, done_on) else panic("out of range")
+  for today in done_on.through(last) {
     while date <= today {
       if date == today { dates.push(today) }
       date = rule.next(date, today) else panic("out of range")
@@ -53,11 +53,11 @@ test "the rounds are those of someone who checks the task off one at a time" (
   for year in [1992, 2092] {
     for day in [1, 28, 29, 30, 31] {
       due = Date.of(year, month, day) else continue
-      start = Date.from_day_number(due.day_number() + lateness)
-      last = Date.from_day_number(start.day_number() + 365)
+      done_on = Date.from_day_number(due.day_number() + lateness)
+      last = Date.from_day_number(done_on.day_number() + 365)
       for rule in Rule.all {
         drawn = Repeat { rule, count, unit }
-        expect later(drawn, due, start, last) == lived_through(drawn, due, start, last)
+        expect later(drawn, due, done_on, last) == lived_through(drawn, due, done_on, last)
       }
     }
   }

@@ -29,18 +29,18 @@ pub data Plan {
   undated: Size,
 }
 
-// The task isn't waiting, and `done` moves it to `day` if it's first checked off on `start`.
-spec fn comes_again(notes: Outline, item: Item, start: Date, day: Date) -> Bool {
+// The task isn't waiting, and `done` moves it to `day` if it's first checked off on `done_on`.
+spec fn comes_again(notes: Outline, item: Item, done_on: Date, day: Date) -> Bool {
   due = notes.entries.get(item.task)?.due else return false
   repeat = due.repeat else return false
-  item.waits_for is none and rounds.moves_to(repeat, due.date, start, day)
+  item.waits_for is none and rounds.moves_to(repeat, due.date, done_on, day)
 }
 
 // The row is the task's own, on the day of its deadline, or is one of its later rounds.
 spec fn is_row_of(notes: Outline, item: Item, due: Deadline, today: Date, row: Row) -> Bool {
   if row.is_again {
-    start = if due.date < today { today } else { due.date }
-    row.needed_for is none and comes_again(notes, item, start, row.day)
+    done_on = if due.date < today { today } else { due.date }
+    row.needed_for is none and comes_again(notes, item, done_on, row.day)
   } else if due.task == item.task {
     row.day == due.date and row.needed_for is none
   } else {
@@ -135,6 +135,8 @@ fn rows_of(
   claim result.count(row => not row.is_again) == 1
 
   needed_for = if due.task == item.task { none } else { some(due.task) }
+
+  // The task is taken to be checked off on its day, or today if that has passed.
   done_on = if due.date < today { today } else { due.date }
   again =
     later_rounds(notes, item, done_on, last_day).map(day => Row { item: at, day, is_again: true })

@@ -11,19 +11,20 @@ spec fn always_fits(repeat: Repeat, date: Date) -> Bool {
 }
 
 // Moving on by several intervals at once comes to the same as checking off each of those rounds.
-proof fn may_skip(repeat: Repeat, date: Date, today: Date, rounds: Int) {
-  require repeat.rule == :single_step and date < today
+proof fn may_skip(repeat: Repeat, date: Date, done_on: Date, rounds: Int) {
+  require repeat.rule == :single_step and date < done_on
   require rounds == 1
-    or (1 < rounds <= repeat.intervals_between(date, today) and always_fits(repeat, date))
+    or (1 < rounds <= repeat.intervals_between(date, done_on) and always_fits(repeat, date))
   claim every day: Date {
-    if today <= day {
-      reaches(repeat, date, today, day) == reaches(repeat, repeat.after(date, rounds), today, day)
+    if done_on <= day {
+      reaches(repeat, date, done_on, day)
+        == reaches(repeat, repeat.after(date, rounds), done_on, day)
     }
   }
 
   decreases rounds
 
-  if rounds > 1 { may_skip(repeat, date, today, rounds - 1) }
+  if rounds > 1 { may_skip(repeat, date, done_on, rounds - 1) }
 }
 
 spec fn month_after(repeat: Repeat, date: Date, rounds: Int) -> Int {

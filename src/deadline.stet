@@ -136,7 +136,7 @@ fn pass_to_earlier_steps(notes: Outline, list: Size, edit found: List<Deadline?>
     invariant list < step <= at and step < end or at == list + 1 == step
     invariant every inner in list + 1..at { notes.entries[inner].end <= notes.entries[step].end }
 
-    if notes.entries[at].end > notes.entries[step].end { step = at }
+    step = ordering.step_of(notes, at, step)
     found[at] = sooner(found[at], soonest[end - notes.entries[step].end])
   }
 }

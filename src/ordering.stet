@@ -88,9 +88,15 @@ fn first_unfinished_step(notes: Outline, list: Size) -> (Size, Size)? {
 
   var step = list + 1
   for at in list + 1..notes.entries[list].end {
-    if notes.entries[at].end > notes.entries[step].end { step = at }
+    step = step_of(notes, at, step)
     if notes.entries[at].is_open() { return (at, notes.entries[step].end) }
   }
 
   none
+}
+
+// Returns the step that an entry of a list is in, given the latest step so far. All that's beneath
+// a step comes right after it, up to its `end`, so the entry there is the list's next child.
+pub fn step_of(notes: Outline, at: Size, latest_step: Size) -> Size {
+  if at < notes.entries[latest_step].end { latest_step } else { at }
 }

@@ -109,14 +109,8 @@ fn end_of_number(text: [u8], at: Size) -> Size? {
   if end - at > 1 and text[at] == '0' { none } else { end }
 }
 
-// If the text starts as any date does, with a < and four digits, returns what follows those.
-pub fn after_year(text: [u8]) -> [u8]? {
-  has_year = text is ['<', _, _, _, _, ..] and text[1..5].all(byte => byte.is_digit())
-  if has_year { text[5..] } else { none }
-}
-
 // Whatever starts like <2027- has to be a date, so that a typo can't make a deadline vanish.
-fn must_be_date(text: [u8]) -> Bool { after_year(text) is some(['-', ..]) }
+fn must_be_date(text: [u8]) -> Bool { markup.after_year(text) is some(['-', ..]) }
 
 // Reads what's between the angle brackets.
 fn read_due(text: Str, at: Size) -> Due? {

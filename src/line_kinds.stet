@@ -23,7 +23,11 @@ pub type Kind =
 // The kinds of the lines so far, and the code block or comment that the next one is in.
 pub type Classifier { pub readonly kinds: List<Kind>, block: Block? }
 
-pub fn Classifier.new() -> Classifier { Classifier { kinds: [], block: none } }
+pub fn Classifier.new(line_count: Size) -> Classifier {
+  var kinds = List<Kind>()
+  kinds.reserve(line_count)
+  Classifier { kinds, block: none }
+}
 
 // Moves on to the next of the lines, and returns its kind. `open_level` is the level of the
 // innermost entry that it could be beneath.

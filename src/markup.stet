@@ -4,8 +4,8 @@ import ./outline { Span }
 
 // What one walk along a line finds. It passes over inline code, escapes and links' <addresses>.
 pub type Markup {
-  // Where a marker could start, from left to right: at each [, each <, and each # that starts a
-  // word.
+  // Where a marker could start, from left to right: at each [, each < before a year, and each #
+  // that starts a word.
   pub readonly signs: List<Size>,
   // The pairs of square brackets that aren't inside another pair or a link's (address).
   outermost: List<Span>,
@@ -52,7 +52,7 @@ pub fn Markup.new(text: Str, may_be_wrapped: Bool = false) -> Markup {
           continue
         }
 
-        signs.push(position)
+        if after_year(text.bytes[position..]) is not none { signs.push(position) }
       }
       else => {}
     }
@@ -61,6 +61,12 @@ pub fn Markup.new(text: Str, may_be_wrapped: Bool = false) -> Markup {
   }
 
   Markup { signs, outermost: pairs }
+}
+
+// If the text starts as any date does, with a < and four digits, returns what follows those.
+pub fn after_year(text: [u8]) -> [u8]? {
+  has_year = text is ['<', _, _, _, _, ..] and text[1..5].all(byte => byte.is_digit())
+  if has_year { text[5..] } else { none }
 }
 
 // If inline code or an escaped sign starts at `position`, returns where it ends.
@@ -100,8 +106,8 @@ fn drop_after(edit spans: List<Span>, at: Size) {
   spans.truncate(spans.partition_point(span => span.at < at))
 }
 
-// Returns where each marker starts. Brackets that touch are judged together, since [1/2][50%] is
-// two counts but [1/2][label] is a link.
+// Returns where each marker in square brackets starts. Brackets that touch are judged together,
+// since [1/2][50%] is two counts but [1/2][label] is a link.
 pub fn Markup.marker_starts(self, text: Str, has_marker_shape: fn([u8]) -> Bool) -> Set<Size> {
   claim every at in result {
     any end in at..=text.size { has_marker_shape(text.bytes[at..end]) }

@@ -29,7 +29,7 @@ pub fn read(source: Str) -> Outline {
   }
 
   lines = lines_of(source)
-  var classifier = Classifier(), builder = Builder {}
+  var classifier = Classifier(lines.size), builder = Builder {}
   for index, line in lines {
     invariant every entry in builder.entries {
       entry.line <= index

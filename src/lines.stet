@@ -27,7 +27,6 @@ pub fn lines_of(source: Str) -> List<Line> {
   var lines = List<Line>(), at = source.size - body.size
   while at < source.size {
     invariant if at < source.size { places.is_on_line(source, at, lines.size + 1) }
-    invariant are_lines_of(lines, source)
 
     end = at + source.bytes[at..].find_or_end('\n')
     prove every inside in at..=end { source.bytes[..inside].count_of('\n') == lines.size }

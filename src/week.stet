@@ -97,11 +97,13 @@ pub fn plan(notes: Outline, items: [Item], today: Date, days: DayCount) -> Plan 
   deadlines = deadline.earliest(notes)
   var rows = List<Row>(), later = 0, undated = 0
   for at, item in items {
+    // The rows so far are just those of the earlier items.
     invariant every row: Row {
       rows.has(row)
         == (row.item < at and row.day <= last_day and belongs(notes, items, deadlines, today, row))
     }
 
+    // They're in order, and each of those items has one row of its own or has been counted.
     invariant every next in 1..rows.size { precedes(rows[next - 1], rows[next]) }
     invariant rows.count(row => not row.is_again) + later + undated == at
 
